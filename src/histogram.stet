@@ -1,0 +1,79 @@
+// The input: how many distinct words were seen once, twice and so on.
+
+pub type Count = Int where it >= 0
+
+// `words` distinct words were each seen `depth` times.
+pub data Row { depth: Count, words: Count }
+
+// The rows are in order of depth, and a depth that has no row has no words.
+pub type Histogram { pub readonly rows: List<Row>, pub readonly total: Count }
+  claim @total == @rows.sum(row => row.depth * row.words)
+
+pub table Problem | message: Str {
+  not_two_numbers | "expected two whole numbers: times seen, and how many words"
+  repeated_depth  | "an earlier line has the same number of times seen"
+  too_large       | "a number, or the total of word occurrences, is above 2^63 - 1"
+  empty           | "the histogram has no words"
+}
+
+pub data Invalid { problem: Problem, line: Int? = none }
+
+pub fn Invalid.message(self) -> Text {
+  if @line is some(line) { "line {line}: {@problem.message}" } else { "{@problem.message}" }
+}
+
+pub fn parse(text: Str) -> Histogram {
+  var rows = List<Row>(), depths = Set<Int>()
+  for index, line in text.lines() {
+    if line.is_blank() or line.trim().starts_with("#") { continue }
+    row = parse_row(line) catch problem { fail Invalid { problem, line: index + 1 } }
+    if depths.has(row.depth) { fail Invalid { problem: :repeated_depth, line: index + 1 } }
+    depths.add(row.depth)
+    if row.depth > 0 and row.words > 0 { rows.push(row) }
+  }
+
+  if rows.is_empty() { fail Invalid { problem: :empty } }
+  rows.sort_by_int(row => row.depth)
+  total = count_occurrences(rows) else fail Invalid { problem: :too_large }
+  Histogram { rows, total }
+}
+
+fn parse_row(line: Str) -> Row {
+  [depth, words] = line.words().list() else fail Problem.not_two_numbers
+  Row { depth: parse_count(depth), words: parse_count(words) }
+}
+
+fn parse_count(digits: Str) -> Count {
+  if not digits.bytes.all(byte => byte.is_digit()) { fail Problem.not_two_numbers }
+  digits.to_int() else fail Problem.too_large
+}
+
+// Returns none if the total doesn't fit in an Int.
+fn count_occurrences(rows: [Row]) -> Count? {
+  claim if result is some(total) { total == rows.sum(row => row.depth * row.words) }
+
+  var total: Count = 0
+  for row in rows {
+    total = try total.checked_add(try row.depth.checked_mul(row.words))
+  }
+
+  total
+}
+
+pub fn Histogram.last_row(self) -> Row { @rows.last() else panic("parse refuses empty input") }
+
+// The rows from depth `first` to depth `last`, including both.
+fn Histogram.between(self, first: Int, last: Int) -> [Row] {
+  rest = @rows[@rows.partition_point(row => row.depth < first)..]
+  rest[..rest.partition_point(row => row.depth <= last)]
+}
+
+pub fn Histogram.words_at(self, depth: Int) -> Int { @words_between(depth, depth) }
+
+pub fn Histogram.words_between(self, first: Int, last: Int) -> Int {
+  @between(first, last).sum(row => row.words)
+}
+
+pub fn Histogram.occurrences_between(self, first: Int, last: Int) -> Int {
+  @between(first, last).sum(row => row.depth * row.words)
+}
