@@ -1,0 +1,95 @@
+// Finds the valley after the error spike and the tallest peak beyond it, before anything is fitted.
+import ./histogram { Histogram }
+
+// Some counters drop most of the words that were seen once or twice, which moves the spike's top.
+const deepest_spike_top = 3
+
+// Two counts differ only if they're this many standard deviations of counting noise apart.
+const noise_margin = 4.0
+
+// In a shallow sample the chloroplast makes a peak of its own, while the genome is still inside the
+// spike. So the spike may hold at most this many times the occurrences of the peaks.
+const max_spike_to_peaks = 5
+
+// Each of these is a depth.
+pub data Landmarks {
+  spike: Int,
+  valley: Int,
+  summit: Int,     // The top of the tallest peak.
+  peaks_end: Int,  // The high tail is everything deeper than this.
+}
+
+pub type NoPeak = no_spike | no_valley | minor_peak | cut_off
+
+pub fn find(input: Histogram) -> Landmarks {
+  spike = find_spike(input)
+  valley = find_valley(input, spike) else fail NoPeak.no_valley
+  if not is_clearly_more(input.words_at(spike), input.words_at(valley)) { fail NoPeak.no_spike }
+
+  summit = find_summit(input, valley)
+  if is_capped(input) and not falls_by_half(input, summit) { fail NoPeak.cut_off }
+
+  peaks_end = find_peaks_end(input, summit)
+  in_spike = input.occurrences_between(1, valley - 1)
+  if in_spike / max_spike_to_peaks > input.occurrences_between(valley, peaks_end) {
+    fail NoPeak.minor_peak
+  }
+
+  Landmarks { spike, valley, summit, peaks_end }
+}
+
+// Whether the counter stopped at some depth, and dropped the deeper words or piled them in its last
+// row. A whole histogram trails off into rows of a few words.
+pub fn is_capped(input: Histogram) -> Bool { is_clearly_more(input.last_row().words, 0) }
+
+fn is_clearly_more(words: Int, than: Int) -> Bool {
+  F64(words) - F64(than) > noise_margin * (F64(words) + F64(than)).sqrt()
+}
+
+// The median of three neighboring counts, so that one odd row is neither a peak nor a valley.
+fn height(input: Histogram, depth: Int) -> Int {
+  [input.words_at(depth - 1), input.words_at(depth), input.words_at(depth + 1)].sorted()[1]
+}
+
+fn find_spike(input: Histogram) -> Int {
+  shallowest = input.rows.filter(row => row.depth <= deepest_spike_top)
+  shallowest.max_by(row => row.words)?.depth else input.rows[0].depth
+}
+
+// The lowest point between the spike and the first clear rise, if there is such a rise.
+fn find_valley(input: Histogram, spike: Int) -> Int? {
+  var valley = spike, floor = input.words_at(spike), previous = spike
+  for row in input.rows {
+    if row.depth <= spike { continue }
+
+    // After a gap in the rows, the gap's first depth may be the lowest point.
+    for depth in [previous + 1, row.depth] {
+      here = height(input, depth)
+      if is_clearly_more(here, floor) { return valley }
+      floor = min(floor, here)
+      if input.words_at(depth) < input.words_at(valley) { valley = depth }
+    }
+
+    previous = row.depth
+  }
+
+  none
+}
+
+fn find_summit(input: Histogram, valley: Int) -> Int {
+  beyond = input.rows.filter(row => row.depth > valley)
+  tallest = beyond.max_by(row => (height(input, row.depth), row.words))
+  tallest?.depth else panic("a rise follows the valley")
+}
+
+// The last row is left out, since it may be a pile of deeper words.
+fn falls_by_half(input: Histogram, summit: Int) -> Bool {
+  half = height(input, summit) / 2
+  input.rows.any(row => summit < row.depth < input.last_row().depth and row.words <= half)
+}
+
+// The summit may be the one-copy peak, so 4.5 times its depth takes in at least four peaks.
+fn find_peaks_end(input: Histogram, summit: Int) -> Int {
+  last_trusted = if is_capped(input) { input.last_row().depth - 1 } else { Int.max_value() }
+  Int(min(i128(summit) * 9 / 2, last_trusted))
+}
