@@ -66,8 +66,10 @@ fn find_valley(input: Histogram, spike: Int) -> Int? {
     for depth in [previous + 1, row.depth] {
       here = height(input, depth)
       if is_clearly_more(here, floor) { return valley }
-      floor = min(floor, here)
-      if input.words_at(depth) < input.words_at(valley) { valley = depth }
+      if (here, input.words_at(depth)) < (floor, input.words_at(valley)) {
+        valley = depth
+        floor = here
+      }
     }
 
     previous = row.depth

@@ -30,6 +30,10 @@ test "one odd row doesn't make a valley, even a pile in the last" {
   expect find(from_counts(counts)) fails NoPeak.no_valley
 }
 
+test "one missing row doesn't move the valley" {
+  expect find(from_counts([20000, 15000, 0] + one_peak)).valley == 7
+}
+
 expect find(from_counts([9000, 900, 90, 9, 2, 0, 0, 4, 6, 5, 0, 1])) fails NoPeak.no_valley
 expect find(from_counts([1, 10, 90, 400, 900, 1000, 800, 300, 9])) fails NoPeak.no_spike
 expect find(from_counts([900_000, 90_000] + one_peak)) fails NoPeak.minor_peak
