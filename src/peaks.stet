@@ -1,0 +1,64 @@
+// The histogram that a diploid genome should give. A word that the plant has n copies of falls in
+// a negative binomial peak at n times the depth of one copy.
+
+// Enough to fill the fitted range, even when the depth is a quarter of the summit's.
+const largest_family = 10
+
+// Lengths are in bases of one set of chromosomes, and a word starts at every base.
+pub data Genome {
+  unique_length: F64,
+  repeated_length: F64,
+  differing: F64,  // The share of words that differ between the two chromosome copies.
+
+  // A family is a word that one set of chromosomes has in several places. Both ratios are at most
+  // 1. Without that link between the peaks, half the depth would fit every histogram just as well.
+  pair_ratio: F64,    // Families of two, for each unique word.
+  family_ratio: F64,  // Families of n + 1, for each family of n.
+}
+
+pub data Peaks {
+  copy_depth: F64,
+  overdispersion: F64,  // A peak's variance is its mean times one more than this.
+  sizes: List<F64>,     // The distinct words that have one copy, two copies and so on.
+}
+
+pub fn Genome.peak_sizes(self) -> List<F64> {
+  var sizes = List.filled(2 * largest_family, 0.0)
+
+  // Wherever the chromosome copies differ, one of them has a word that's found nowhere else.
+  sizes[0] = @differing * (@unique_length + @repeated_length)
+
+  // The family's own word then has one copy fewer, for each of its places that differs.
+  var families = @unique_length
+  for places in 1..=largest_family {
+    for lost in 0..=places {
+      sizes[2 * places - lost - 1] += families * binomial(lost, places, @differing)
+    }
+
+    families *= if places == 1 { @pair_ratio } else { @family_ratio }
+  }
+
+  sizes
+}
+
+// How many distinct words the peaks expect at a depth.
+pub fn Peaks.words_at(self, depth: F64) -> F64 {
+  ln_factorial = (depth + 1.0).ln_gamma()
+  ln_success = -@overdispersion.log1p()
+  ln_failure = @overdispersion.ln() + ln_success
+
+  var words = 0.0
+  for index, size in @sizes {
+    shape = F64(index + 1) * @copy_depth / @overdispersion
+    ln_ways = (depth + shape).ln_gamma() - shape.ln_gamma() - ln_factorial
+    words += size * (ln_ways + shape * ln_success + depth * ln_failure).exp()
+  }
+
+  words
+}
+
+fn binomial(hits: Int, tries: Int, chance: F64) -> F64 {
+  var ways = 1.0
+  for hit in 0..hits { ways *= F64(tries - hit) / F64(hit + 1) }
+  ways * chance.powi(hits) * (1.0 - chance).powi(tries - hits)
+}

@@ -1,0 +1,37 @@
+fn is_close(a: F64, b: F64) -> Bool { (a - b).abs() <= 1e-6 * (1.0 + b.abs()) }
+
+test "a peak has its size, a mean at its multiple of the depth, and the stated variance" {
+  overdispersion = each(0.001, 0.5, 3.0)
+  third = Peaks { copy_depth: 12.5, overdispersion, sizes: [0.0, 0.0, 1.0] }
+  var size = 0.0, mean = 0.0, variance = 0.0
+  for depth in 0..500 {
+    words = third.words_at(F64(depth))
+    size += words
+    mean += words * F64(depth)
+    variance += words * (F64(depth) - 37.5).powi(2)
+  }
+
+  expect is_close(size, 1.0) and is_close(mean, 37.5)
+  expect is_close(variance, 37.5 * (1.0 + overdispersion))
+}
+
+// These are the four weights of GenomeScope's model (Vurture and others, 2017).
+test "with no family larger than two, the peaks have the published sizes" {
+  same = each(1.0, 0.8, 0.3, 0.0)
+  pairs = each(0.0, 0.1, 0.5)
+  differing = 1.0 - same
+  unique_length = 1.0 - pairs
+  sizes = Genome {
+    unique_length,
+    repeated_length: 2.0 * pairs,
+    differing,
+    pair_ratio: pairs / unique_length,
+    family_ratio: 0.0,
+  }.peak_sizes()
+
+  expect is_close(sizes[0], 2.0 * differing * (unique_length + pairs * differing + pairs * same))
+  expect is_close(sizes[1], unique_length * same + pairs * differing * differing)
+  expect is_close(sizes[2], 2.0 * pairs * same * differing)
+  expect is_close(sizes[3], pairs * same * same)
+  expect sizes[4..].all(size => size == 0.0)
+}
