@@ -18,9 +18,14 @@ pub fn Spike.words_at(self, depth: F64) -> F64 {
   @height * (depth / @start).pow(-@power) * (@rate * (@start - depth)).exp()
 }
 
-pub data Fit { genome: Genome, peaks: Peaks, spike: Spike }
+pub data Curve { genome: Genome, peaks: Peaks, spike: Spike }
 
-fn Fit.words_at(self, depth: F64) -> F64 { @peaks.words_at(depth) + @spike.words_at(depth) }
+fn Curve.words_at(self, depth: F64) -> F64 { @peaks.words_at(depth) + @spike.words_at(depth) }
+
+// How many in 10,000 of the words past the valley a curve puts at the wrong depth.
+pub type Misfit = Int where 0 <= it <= 10_000
+
+pub data Fit { curve: Curve, misfit: Misfit }
 
 // The mean number of words at a few neighboring depths.
 data Point { depth: F64, words: F64, is_before_valley: Bool }
@@ -54,68 +59,85 @@ pub fn Window.new(input: Histogram, marks: Landmarks) -> Window {
 
 // The best fit whose depth for one copy is within a factor of `leeway` of `copy_depth`.
 pub fn Window.fit_near(self, copy_depth: F64, leeway: F64) -> Fit {
-  solution = least_squares.minimize(@parameters(copy_depth, leeway), values => {
-    fit = @fit_from(values)
-    @points.map(point => even_noise(fit.words_at(point.depth)) - even_noise(point.words))
+  parameters = Unknown.all.map(unknown => @parameter(unknown, copy_depth, leeway))
+  solution = least_squares.minimize(parameters, values => {
+    curve = @curve_from(unknown => values[Int(unknown)])
+    @points.map(point => even_noise(curve.words_at(point.depth)) - even_noise(point.words))
   })
 
-  @fit_from(solution.values)
+  best = @curve_from(unknown => solution.values[Int(unknown)])
+  Fit { curve: best, misfit: @misfit(best) }
 }
 
 // Anscombe's transform gives every count about the same noise, so the tallest don't decide alone.
 fn even_noise(words: F64) -> F64 { (words + 0.375).sqrt() }
 
-// These are in the order that `fit_from` reads them.
-fn Window.parameters(self, copy_depth: F64, leeway: F64) -> [Parameter; 9] {
-  ln_depth = logarithm(copy_depth, copy_depth / leeway, copy_depth * leeway)
-  overdispersion = Parameter { start: 0.5, low: 0.001, high: 1.0 + copy_depth }
-  ln_unique = logarithm(@peak_words / 2.0, @peak_words / 100.0, @peak_words * 100.0)
-  share = Parameter { start: 0.2, low: 0.0, high: 1.0 }
+// What the search varies. Each is a field of a Curve, or its logarithm.
+type Unknown =
+  | ln_copy_depth
+  | overdispersion
+  | bias
+  | ln_unique_length
+  | differing
+  | pair_ratio
+  | family_ratio
+  | ln_spike_height
+  | spike_power
+  | spike_rate
 
-  foot = @points[0].words + 1.0
-  ln_height = logarithm(foot, foot / 1000.0, foot * 10.0)
-  power = Parameter { start: 3.0, low: 1.0, high: 30.0 }
-  rate = Parameter { start: 0.0, low: 0.0, high: 10.0 }
-  [ln_depth, overdispersion, ln_unique, share, share, share, ln_height, power, rate]
-}
-
-fn logarithm(start: F64, low: F64, high: F64) -> Parameter {
-  Parameter { start: start.ln(), low: low.ln(), high: high.ln() }
-}
-
-fn Window.fit_from(self, values: [F64]) -> Fit {
-  [
-    ln_depth,
-    overdispersion,
-    ln_unique,
-    differing,
-    pair_ratio,
-    family_ratio,
-    ln_height,
-    power,
-    rate,
-  ] = values else panic("there is one value for each parameter")
-
-  copy_depth = ln_depth.exp()
-  unique_length = ln_unique.exp()
-  repeated_length = max(@varying_occurrences / (2.0 * copy_depth) - unique_length, 0.0)
-  genome = Genome { unique_length, repeated_length, differing, pair_ratio, family_ratio }
-  Fit {
-    genome,
-    peaks: Peaks { copy_depth, overdispersion, sizes: genome.peak_sizes() },
-    spike: Spike { start: @points[0].depth, height: ln_height.exp(), power, rate },
+fn Window.parameter(self, unknown: Unknown, copy_depth: F64, leeway: F64) -> Parameter {
+  match unknown {
+    :ln_copy_depth => logarithm_near(copy_depth, leeway)
+    :overdispersion => Parameter { start: 0.5, low: 0.001, high: 1.0 + copy_depth }
+    :bias => Parameter { start: 0.005, low: 0.0, high: 0.25 }
+    :ln_unique_length => logarithm_near(@peak_words / 2.0, 100.0)
+    :differing | :pair_ratio | :family_ratio => Parameter { start: 0.2, low: 0.0, high: 1.0 }
+    :ln_spike_height => logarithm_near(@points[0].words + 1.0, 1000.0)
+    :spike_power => Parameter { start: 3.0, low: 1.0, high: 30.0 }
+    :spike_rate => Parameter { start: 0.0, low: 0.0, high: 10.0 }
   }
 }
 
-// The share of the words past the valley that a fit puts at the wrong depth, from 0 to 1.
-pub fn Window.misfit(self, fit: Fit) -> F64 {
+fn logarithm_near(start: F64, leeway: F64) -> Parameter {
+  Parameter { start: start.ln(), low: (start / leeway).ln(), high: (start * leeway).ln() }
+}
+
+fn Window.curve_from(self, value: fn(Unknown) -> F64) -> Curve {
+  copy_depth = value(:ln_copy_depth).exp()
+  unique_length = value(:ln_unique_length).exp()
+  genome = Genome {
+    unique_length,
+    repeated_length: max(@varying_occurrences / (2.0 * copy_depth) - unique_length, 0.0),
+    differing: value(:differing),
+    pair_ratio: value(:pair_ratio),
+    family_ratio: value(:family_ratio),
+  }
+
+  Curve {
+    genome,
+    peaks: Peaks {
+      copy_depth,
+      sizes: genome.peak_sizes(),
+      overdispersion: value(:overdispersion),
+      bias: value(:bias),
+    },
+    spike: Spike {
+      start: @points[0].depth,
+      height: value(:ln_spike_height).exp(),
+      power: value(:spike_power),
+      rate: value(:spike_rate),
+    },
+  }
+}
+
+fn Window.misfit(self, curve: Curve) -> Misfit {
   var misplaced = 0.0, both = 0.0
   for point in @points {
     if point.is_before_valley { continue }
-    expected = fit.words_at(point.depth)
+    expected = curve.words_at(point.depth)
     misplaced += (expected - point.words).abs()
     both += expected + point.words
   }
 
-  misplaced / both
+  (10_000.0 * misplaced / both).round().to_int(0, 10_000) else panic("the summit has words")
 }

@@ -9,15 +9,15 @@ test "a fit finds the depth and the peaks' sizes from a rough guess" {
   copy_depth = each(7.0, 20.0, 333.0)
   window = window_of(samples.ideal(copy_depth, [4e7, 8e7]))
   fit = window.fit_near(copy_depth * each(0.85, 1.15), 1.4)
-  expect (fit.peaks.copy_depth / copy_depth - 1.0).abs() < 0.002
-  expect (fit.genome.unique_length / 1e8 - 1.0).abs() < 0.005
-  expect (fit.genome.differing - 0.2).abs() < 0.005
-  expect window.misfit(fit) < 0.002
+  expect (fit.curve.peaks.copy_depth / copy_depth - 1.0).abs() < 0.002
+  expect (fit.curve.genome.unique_length / 1e8 - 1.0).abs() < 0.005
+  expect (fit.curve.genome.differing - 0.2).abs() < 0.005
+  expect fit.misfit < 20
 }
 
 test "a fit that's held to the wrong depth shows it in its misfit" {
   window = window_of(samples.ideal(20.0, [4e7, 8e7]))
   fit = window.fit_near(30.0, 1.05)
-  expect 28.5 < fit.peaks.copy_depth < 31.6
-  expect window.misfit(fit) > 0.15
+  expect 28.5 < fit.curve.peaks.copy_depth < 31.6
+  expect fit.misfit > 1500
 }

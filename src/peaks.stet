@@ -18,8 +18,12 @@ pub data Genome {
 
 pub data Peaks {
   copy_depth: F64,
-  overdispersion: F64,  // A peak's variance is its mean times one more than this.
-  sizes: List<F64>,     // The distinct words that have one copy, two copies and so on.
+  sizes: List<F64>,  // The distinct words that have one copy, two copies and so on.
+
+  // A peak whose mean is m has a variance of m * (1 + overdispersion + bias * m). Duplicate reads
+  // cause the first kind of spread, and the sequencer's liking for some words causes the second.
+  overdispersion: F64,
+  bias: F64,
 }
 
 pub fn Genome.peak_sizes(self) -> List<F64> {
@@ -44,14 +48,13 @@ pub fn Genome.peak_sizes(self) -> List<F64> {
 // How many distinct words the peaks expect at a depth.
 pub fn Peaks.words_at(self, depth: F64) -> F64 {
   ln_factorial = (depth + 1.0).ln_gamma()
-  ln_success = -@overdispersion.log1p()
-  ln_failure = @overdispersion.ln() + ln_success
-
   var words = 0.0
   for index, size in @sizes {
-    shape = F64(index + 1) * @copy_depth / @overdispersion
+    mean = F64(index + 1) * @copy_depth
+    excess = @overdispersion + @bias * mean
+    shape = mean / excess
     ln_ways = (depth + shape).ln_gamma() - shape.ln_gamma() - ln_factorial
-    words += size * (ln_ways + shape * ln_success + depth * ln_failure).exp()
+    words += size * (ln_ways + depth * excess.ln() - (depth + shape) * excess.log1p()).exp()
   }
 
   words

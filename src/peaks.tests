@@ -2,7 +2,8 @@ fn is_close(a: F64, b: F64) -> Bool { (a - b).abs() <= 1e-6 * (1.0 + b.abs()) }
 
 test "a peak has its size, a mean at its multiple of the depth, and the stated variance" {
   overdispersion = each(0.001, 0.5, 3.0)
-  third = Peaks { copy_depth: 12.5, overdispersion, sizes: [0.0, 0.0, 1.0] }
+  bias = each(0.0, 0.05)
+  third = Peaks { copy_depth: 12.5, overdispersion, bias, sizes: [0.0, 0.0, 1.0] }
   var size = 0.0, mean = 0.0, variance = 0.0
   for depth in 0..500 {
     words = third.words_at(F64(depth))
@@ -12,7 +13,7 @@ test "a peak has its size, a mean at its multiple of the depth, and the stated v
   }
 
   expect is_close(size, 1.0) and is_close(mean, 37.5)
-  expect is_close(variance, 37.5 * (1.0 + overdispersion))
+  expect is_close(variance, 37.5 * (1.0 + overdispersion + bias * 37.5))
 }
 
 // These are the four weights of GenomeScope's model (Vurture and others, 2017).
