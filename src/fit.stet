@@ -79,8 +79,10 @@ type Unknown =
   | bias
   | ln_unique_length
   | differing
-  | pair_ratio
-  | family_ratio
+  | pairs
+  | triples
+  | quadruples
+  | larger_families
   | ln_spike_height
   | spike_power
   | spike_rate
@@ -91,12 +93,15 @@ fn Window.parameter(self, unknown: Unknown, copy_depth: F64, leeway: F64) -> Par
     :overdispersion => Parameter { start: 0.5, low: 0.001, high: 1.0 + copy_depth }
     :bias => Parameter { start: 0.005, low: 0.0, high: 0.25 }
     :ln_unique_length => logarithm_near(@peak_words / 2.0, 100.0)
-    :differing | :pair_ratio | :family_ratio => Parameter { start: 0.2, low: 0.0, high: 1.0 }
+    :differing => share(0.2)
+    :pairs | :triples | :quadruples | :larger_families => share(0.05)
     :ln_spike_height => logarithm_near(@points[0].words + 1.0, 1000.0)
     :spike_power => Parameter { start: 3.0, low: 1.0, high: 30.0 }
     :spike_rate => Parameter { start: 0.0, low: 0.0, high: 10.0 }
   }
 }
+
+fn share(start: F64) -> Parameter { Parameter { start, low: 0.0, high: 1.0 } }
 
 fn logarithm_near(start: F64, leeway: F64) -> Parameter {
   Parameter { start: start.ln(), low: (start / leeway).ln(), high: (start * leeway).ln() }
@@ -109,8 +114,7 @@ fn Window.curve_from(self, value: fn(Unknown) -> F64) -> Curve {
     unique_length,
     repeated_length: max(@varying_occurrences / (2.0 * copy_depth) - unique_length, 0.0),
     differing: value(:differing),
-    pair_ratio: value(:pair_ratio),
-    family_ratio: value(:family_ratio),
+    family_ratios: [value(:pairs), value(:triples), value(:quadruples), value(:larger_families)],
   }
 
   Curve {

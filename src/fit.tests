@@ -21,3 +21,8 @@ test "a fit that's held to the wrong depth shows it in its misfit" {
   expect 28.5 < fit.curve.peaks.copy_depth < 31.6
   expect fit.misfit > 1500
 }
+
+test "a genome that was once tripled, like a cabbage's, fits at its true depth" {
+  fit = window_of(samples.ideal(20.0, [0.0, 1e8, 0.0, 5e6, 0.0, 2e7])).fit_near(20.0, 1.4)
+  expect fit.misfit < 20
+}

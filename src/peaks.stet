@@ -10,10 +10,10 @@ pub data Genome {
   repeated_length: F64,
   differing: F64,  // The share of words that differ between the two chromosome copies.
 
-  // A family is a word that one set of chromosomes has in several places. Both ratios are at most
-  // 1. Without that link between the peaks, half the depth would fit every histogram just as well.
-  pair_ratio: F64,    // Families of two, for each unique word.
-  family_ratio: F64,  // Families of n + 1, for each family of n.
+  // A family is a word that one set of chromosomes has in several places. These are the families of
+  // two, three, four and each larger size, for each unique word. None is above 1. Without that link
+  // between the peaks, half the depth would fit every histogram just as well.
+  family_ratios: [F64; 4],
 }
 
 pub data Peaks {
@@ -33,16 +33,18 @@ pub fn Genome.peak_sizes(self) -> List<F64> {
   sizes[0] = @differing * (@unique_length + @repeated_length)
 
   // The family's own word then has one copy fewer, for each of its places that differs.
-  var families = @unique_length
   for places in 1..=largest_family {
+    families = @families_of(places)
     for lost in 0..=places {
       sizes[2 * places - lost - 1] += families * binomial(lost, places, @differing)
     }
-
-    families *= if places == 1 { @pair_ratio } else { @family_ratio }
   }
 
   sizes
+}
+
+fn Genome.families_of(self, places: Int) -> F64 {
+  @unique_length * if places == 1 { 1.0 } else { @family_ratios[min(places - 2, 3)] }
 }
 
 // How many distinct words the peaks expect at a depth.

@@ -26,8 +26,7 @@ test "with no family larger than two, the peaks have the published sizes" {
     unique_length,
     repeated_length: 2.0 * pairs,
     differing,
-    pair_ratio: pairs / unique_length,
-    family_ratio: 0.0,
+    family_ratios: [pairs / unique_length, 0.0, 0.0, 0.0],
   }.peak_sizes()
 
   expect is_close(sizes[0], 2.0 * differing * (unique_length + pairs * differing + pairs * same))
