@@ -7,10 +7,6 @@ const deepest_spike_top = 3
 // Two counts differ only if they're this many standard deviations of counting noise apart.
 const noise_margin = 4.0
 
-// In a shallow sample the chloroplast makes a peak of its own, while the genome is still inside the
-// spike. So the spike may hold at most this many times the occurrences of the peaks.
-const max_spike_to_peaks = 5
-
 // Each of these is a depth.
 pub data Landmarks {
   spike: Int,
@@ -30,10 +26,7 @@ pub fn find(input: Histogram) -> Landmarks {
   if is_capped(input) and not falls_by_half(input, summit) { fail NoPeak.cut_off }
 
   peaks_end = find_peaks_end(input, summit)
-  in_spike = input.occurrences_between(1, valley - 1)
-  if in_spike / max_spike_to_peaks > input.occurrences_between(valley, peaks_end) {
-    fail NoPeak.minor_peak
-  }
+  if is_minor_peak(input, valley, peaks_end) { fail NoPeak.minor_peak }
 
   Landmarks { spike, valley, summit, peaks_end }
 }
@@ -94,4 +87,14 @@ fn falls_by_half(input: Histogram, summit: Int) -> Bool {
 fn find_peaks_end(input: Histogram, summit: Int) -> Int {
   last_trusted = if is_capped(input) { input.last_row().depth - 1 } else { Int.max_value() }
   Int(min(i128(summit) * 9 / 2, last_trusted))
+}
+
+// In a shallow sample the genome is still inside the spike, and the first peak is the chloroplast's
+// or a repeat's. Then the spike dwarfs the peaks, or holds too much at depths where errors are
+// rare.
+fn is_minor_peak(input: Histogram, valley: Int, peaks_end: Int) -> Bool {
+  in_peaks = input.occurrences_between(valley, peaks_end)
+  in_spike = input.occurrences_between(1, valley - 1)
+  in_spike_foot = input.occurrences_between(deepest_spike_top + 1, valley - 1)
+  in_spike / 5 > in_peaks or in_spike_foot > in_peaks / 2
 }

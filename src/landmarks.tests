@@ -31,7 +31,7 @@ test "one odd row doesn't make a valley, even a pile in the last" {
 }
 
 test "one missing row doesn't move the valley" {
-  expect find(from_counts([20000, 15000, 0] + one_peak)).valley == 7
+  expect find(from_counts([20000, 0] + one_peak)).valley == 6
 }
 
 expect find(from_counts([9000, 900, 90, 9, 2, 0, 0, 4, 6, 5, 0, 1])) fails NoPeak.no_valley
@@ -43,4 +43,9 @@ test "a pile in the last row is left to the high tail" {
   input = from_counts(one_peak + [5000])
   expect is_capped(input) and not is_capped(from_counts(one_peak))
   expect find(input) == Landmarks { spike: 1, valley: 4, summit: 7, peaks_end: 11 }
+}
+
+test "a repeat's peak isn't taken for a genome that's still inside the spike" {
+  spike: List<Int> = [9000, 6000, 5000, 4500, 4000, 3000, 2000]
+  expect find(from_counts(spike + one_peak[1..])) fails NoPeak.minor_peak
 }
