@@ -1,4 +1,5 @@
 // Histograms for the tests. Nothing here calls the program's own model.
+import random
 
 // Sharp Poisson peaks with `sizes` words at 1, 2, 3... times `copy_depth`, after an error spike.
 pub fn ideal(copy_depth: F64, sizes: [F64]) -> Text {
@@ -17,4 +18,67 @@ pub fn ideal(copy_depth: F64, sizes: [F64]) -> Text {
   }
 
   text
+}
+
+pub const word_length = 21
+pub const plant_size = 40_000
+const read_length = 50
+const repeat_length = 1000
+
+// `families` has the number of copies of each repeat. The depth is of words without an error.
+pub data Plant { families: List<Int>, differing_bases: F64, depth: F64 }
+
+pub fn Plant.repeated_share(self) -> F64 { F64(@families.sum() * repeat_length) / F64(plant_size) }
+
+pub data Sequenced { histogram: Text, wrong_occurrences: Int }
+
+// Makes up a pair of chromosomes, reads them with errors, and counts the words in the reads.
+pub fn Plant.sequence(self) -> Sequenced {
+  error_rate = 0.005
+  var rng = random.new(7)
+  first = @chromosome(edit rng)
+  pair = [mutate(first, @differing_bases, edit rng), first]
+  words_per_read = F64(read_length - word_length + 1) * (1.0 - error_rate).powi(word_length)
+  reads = (@depth * F64(plant_size) / words_per_read).to_int() else panic("the depth is finite")
+
+  var seen = Map<Int, Int>(), wrong_occurrences = 0
+  for _ in 0..reads {
+    start = rng.below(plant_size - read_length + 1)
+    truth = pair[rng.below(2)][start..start + read_length]
+    true_words = words_of(truth)
+    for at, word in words_of(mutate(truth, error_rate, edit rng)) {
+      seen.increment(word)
+      if word != true_words[at] { wrong_occurrences += 1 }
+    }
+  }
+
+  var words_by_depth = Map<Int, Int>()
+  for _, depth in seen { words_by_depth.increment(depth) }
+  lines = words_by_depth.map((depth, words) => "{depth} {words}\n")
+  Sequenced { histogram: lines.join(""), wrong_occurrences }
+}
+
+fn Plant.chromosome(self, edit rng: random.Rng) -> List<Int> {
+  var bases = List<Int>()
+  for copies in @families {
+    unit = List.filled_by(repeat_length, _ => rng.below(4))
+    for _ in 0..copies { bases.extend(unit) }
+  }
+
+  while bases.size < plant_size { bases.push(rng.below(4)) }
+  bases
+}
+
+fn mutate(bases: [Int], rate: F64, edit rng: random.Rng) -> List<Int> {
+  bases.map(base => if rng.chance(rate) { (base + 1 + rng.below(3)) % 4 } else { base })
+}
+
+fn words_of(bases: [Int]) -> List<Int> {
+  var words = List<Int>(), word = 0
+  for at, base in bases {
+    word = (word * 4 + base) % (1 << (2 * word_length))
+    if at + 1 >= word_length { words.push(word) }
+  }
+
+  words
 }

@@ -1,0 +1,57 @@
+// Turns a histogram into what a sequencing center wants to know.
+import ./depths
+import ./fit { Fit, Misfit, Window }
+import ./histogram { Histogram, Row }
+import ./landmarks { Landmarks, NoPeak }
+import ./ledger { Ledger }
+
+// Below this share of words in common, the two-copy peak is too small to measure.
+const min_shared_words = 0.01
+
+pub data Interpretation {
+  size: F64,  // Bases in one set of chromosomes.
+  repeated_share: F64,
+  differing_bases: F64?,  // As a share. It's none if the copies differ too much to measure.
+  depth: F64,             // How often a word that's once on each chromosome copy was seen.
+  misfit: Misfit,
+  ledger: Ledger,
+}
+
+pub type Estimate = no_size(NoPeak) | sized(Landmarks, List<Interpretation>)
+
+pub fn from_histogram(input: Histogram, word_length: Int) -> Estimate {
+  marks = landmarks.find(input) catch reason { return :no_size(reason) }
+  fits = depths.plausible_fits(Window(input, marks), marks.summit)
+  :sized(marks, fits.map(fitted => interpret(input, marks, fitted, word_length)))
+}
+
+fn interpret(input: Histogram, marks: Landmarks, fitted: Fit, word_length: Int) -> Interpretation {
+  parts = ledger.divide(input, marks.peaks_end, row => expected_errors(row, marks, fitted))
+  depth = 2.0 * fitted.curve.peaks.copy_depth
+  size = F64(parts.peaks + parts.tail) / depth
+  Interpretation {
+    size,
+    // In a genome with no repeats, noise may put the fitted length a little above the counted one.
+    repeated_share: max(1.0 - fitted.curve.genome.unique_length / size, 0.0),
+    differing_bases: differing_bases(fitted.curve.genome.differing, word_length),
+    depth,
+    misfit: fitted.misfit,
+    ledger: parts,
+  }
+}
+
+// Only the spike's foot was fitted, so before the valley the errors are whatever the peaks leave.
+fn expected_errors(row: Row, marks: Landmarks, fitted: Fit) -> F64 {
+  if row.depth < marks.valley {
+    return F64(row.words) - fitted.curve.peaks.words_at(F64(row.depth))
+  }
+
+  if row.depth < marks.summit { fitted.curve.spike.words_at(F64(row.depth)) } else { 0.0 }
+}
+
+// The copies share a word only if all of its bases agree.
+fn differing_bases(differing_words: F64, word_length: Int) -> F64? {
+  shared_words = 1.0 - differing_words
+  if shared_words < min_shared_words { return none }
+  1.0 - shared_words.pow(1.0 / F64(word_length))
+}

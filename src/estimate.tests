@@ -1,0 +1,71 @@
+import ./samples { Plant }
+
+fn interpretations_of(text: Str) -> List<Interpretation> {
+  match from_histogram(histogram.parse(text), samples.word_length) {
+    :sized(_, found) => found
+    :no_size(_) => []
+  }
+}
+
+fn is_within(share: F64, found: F64, truth: F64) -> Bool { (found / truth - 1.0).abs() <= share }
+
+test "the reads of a made-up plant give back what it was made with" {
+  plant = each(
+    Plant { families: [], differing_bases: 0.01, depth: 40.0 },
+    Plant { families: [2, 2, 3, 9], differing_bases: 0.0, depth: 30.0 },
+    Plant { families: [2, 2, 2, 4, 14], differing_bases: 0.005, depth: 50.0 },
+    Plant { families: [2, 2, 3], differing_bases: 0.03, depth: 44.0 },
+    Plant { families: [2, 6], differing_bases: 0.008, depth: 18.0 },
+  )
+
+  reads = plant.sequence()
+  found = interpretations_of(reads.histogram)
+  right = found.first_where(one => is_within(0.03, one.depth, plant.depth))
+    else panic("no interpretation has the true depth")
+
+  expect is_within(0.03, right.size, F64(samples.plant_size))
+  expect (right.repeated_share - plant.repeated_share()).abs() < 0.03
+  expect right.differing_bases is some(share) and (share - plant.differing_bases).abs() < 0.002
+  expect is_within(0.01, F64(right.ledger.errors), F64(reads.wrong_occurrences))
+}
+
+test "the high tail counts toward the size, as repeats" {
+  [found] = interpretations_of(samples.ideal(20.0, [4e7, 8e7]) + "1000000000 4\n")
+    else panic("expected one interpretation")
+
+  expect found.ledger.tail == 4_000_000_000
+  expect is_within(0.001, found.size, 2e8)
+  expect is_within(0.005, found.repeated_share, 0.5)
+}
+
+test "half the depth means twice the size" {
+  [halved, whole] = interpretations_of(samples.ideal(40.0, [1e8])) else panic("expected two")
+  expect is_within(0.001, halved.size, 1e8) and is_within(0.001, whole.size, 5e7)
+  expect halved.differing_bases is some(share) and share < 1e-5
+  expect whole.differing_bases is none
+}
+
+test "a sample too shallow to have a valley gets no size" {
+  expect interpretations_of(samples.ideal(each(0.3, 1.0, 1.5), [4e7, 8e7])).is_empty()
+}
+
+type Height = Int where 0 <= it <= 1_000_000_000_000
+data Plateau { width: u8, height: Height }
+
+test "a histogram of any shape gives sane figures, or none" (plateaus: [Plateau; 3]) {
+  var text = "1 5000\n2 500\n3 1\n", depth = 6, total = 6003
+  for plateau in plateaus {
+    for _ in 0..plateau.width % 16 {
+      text.add("{depth} {plateau.height}\n")
+      total += depth * plateau.height
+      depth += 1
+    }
+  }
+
+  for found in interpretations_of(text + "100 1\n") {
+    expect found.ledger.errors + found.ledger.peaks + found.ledger.tail == total + 100
+    expect found.size.is_finite() and found.size > 0.0 and found.depth > 0.0
+    expect 0.0 <= found.repeated_share <= 1.0
+    if found.differing_bases is some(share) { expect 0.0 <= share <= 1.0 }
+  }
+}
