@@ -2,15 +2,23 @@
 import cli
 import io
 import system
+import ./estimate
 import ./histogram
+import ./report
+
+type Positive = Int where it >= 1
 
 // Estimates a plant's genome size from a histogram of DNA word (k-mer) counts. Each line of FILE,
 // or of standard input, has a number of times seen, and how many distinct words were seen that
 // often.
-data Options { file: cli.FileOrDash? }
+data Options {
+  file: cli.FileOrDash?,
+  word_length: Positive = 21,  // the length of the words that were counted
+}
 
-Options is cli.Cli { file as "FILE" }
+Options is cli.Cli { file as "FILE", word_length as "-k --word-length" }
 
+const exit_no_size: u8 = 1
 const exit_bad_input: u8 = 2
 const exit_output_lost: u8 = 3
 
@@ -28,9 +36,10 @@ fn main() -> u8 {
     return report_error(exit_bad_input, e.message())
   }
 
-  io.write_stdout("Word occurrences: {input.total.with_commas()}\n") catch e {
+  outcome = estimate.from_histogram(input, options.word_length)
+  io.write_stdout(report.write(input, outcome)) catch e {
     return report_error(exit_output_lost, "the output is incomplete: {e}")
   }
 
-  0
+  if outcome is :no_size(_) { exit_no_size } else { 0 }
 }

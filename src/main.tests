@@ -1,5 +1,6 @@
 // These tests run the real main on a simulated machine.
 import server/scenarios { CommandResult, run_command, start_command }
+import ./samples
 
 fn with_tool(scene: fn()) {
   scenarios.run(main, autostart: false, files: [("shallow", "1 9000\n2 800\n3 70\n4 6\n")], scene)
@@ -32,5 +33,74 @@ test "lost output exits with 3" with scenarios {
     process = start_command("shallow")
     process.close_output()
     expect process.wait_for_exit(1m) == 3
+  })
+}
+
+test "with no valley, no size is given" with scenarios {
+  stdout = """
+    No size is given: there is no valley after the error spike.
+
+    Word occurrences: 10,834
+
+    """
+
+  with_tool(() => {
+    expect run_command("shallow") == CommandResult { exit_code: 1, stdout }
+  })
+}
+
+// 100 million unique bases, with a fifth of the words differing, at a word depth of 40.
+fn outbred() -> Text { samples.ideal(20.0, [4e7, 8e7]) }
+
+// The report of a run that gives a size, with single spaces between its words.
+fn report_for(input: Str, arguments: Str = "") -> Text {
+  run = run_command(arguments, input: input)
+  expect run.exit_code == 0 and run.stderr == ""
+  run.stdout.words().list().join(" ")
+}
+
+test "a clear histogram gets one column of figures" with scenarios {
+  stdout = """
+    Genome size (bases)               125,007,669
+    Repeated share                          20.0%
+    Bases differing between copies          1.06%
+    Word depth                              40.0x
+      per chromosome copy                   20.0x
+    Misfit                                  0.08%
+
+    Word occurrences                5,444,444,487
+      errors (valley at 6)            444,488,043
+      fitted peaks                  3,999,956,444
+      high tail (above 175)         1,000,000,000
+
+    """
+
+  input = outbred() + "1000000000 1\n"  // This adds 25 million repeated bases.
+  with_tool(() => {
+    expect run_command("", input: input) == CommandResult { stdout }
+  })
+}
+
+test "both interpretations are shown when half the depth fits as well" with scenarios {
+  with_tool(() => {
+    shown = report_for(samples.ideal(20.0, [1e8, 5e7]))
+    expect shown.starts_with("Halving the depth fits about as well")
+    expect shown.contains("Interpretation 1 Interpretation 2 Genome size")
+    expect shown.contains("share 50.0% 0.0% Bases differing between copies 0.00% 3.25%")
+    expect shown.contains("Word depth 20.0x 40.0x")
+  })
+}
+
+test "the word length turns differing words into differing bases" with scenarios {
+  with_tool(() => {
+    expect report_for(outbred(), "-k 31").contains("between copies 0.72%")
+    expect run_command("-k 0 shallow").exit_code == 2
+  })
+}
+
+test "a capped histogram and a triploid's each get a warning" with scenarios {
+  with_tool(() => {
+    expect report_for(outbred() + "10001 5000\n").contains("seems capped at 10,001")
+    expect report_for(samples.ideal(50.0, [4e7, 4e7, 1e8])).contains("the peaks fit poorly")
   })
 }

@@ -19,7 +19,7 @@ expect_text() {
 }
 
 printf '1 900\n2 80\n' > in
-expect_exit 0 "$PROGRAM" in
+expect_exit 1 "$PROGRAM" in
 expect_text out '1,060'
 
 expect_exit 2 "$PROGRAM" missing

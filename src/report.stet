@@ -1,0 +1,86 @@
+// Words an estimate for a person to read.
+import unicode
+import ./estimate { Estimate, Interpretation }
+import ./histogram { Histogram }
+import ./landmarks { Landmarks, NoPeak }
+
+// A tenth of the words at the wrong depth.
+const poor_misfit = 1000
+
+pub fn write(input: Histogram, outcome: Estimate) -> Text {
+  paragraphs = match outcome {
+    :no_size(reason) => without_size(input, reason)
+    :sized(marks, found) => with_size(input, marks, found)
+  }
+
+  paragraphs.join("\n\n") + "\n"
+}
+
+fn without_size(input: Histogram, reason: NoPeak) -> List<Text> {
+  ["No size is given: {explain(reason)}.", "Word occurrences: {input.total.with_commas()}"]
+}
+
+table explain(reason: NoPeak) -> Str {
+  :no_valley  => "there is no valley after the error spike"
+  :no_spike   => "the histogram has no error spike, and so no valley after one"
+  :minor_peak => "the peak after the valley is too small to be the genome's"
+  :cut_off    => "the histogram stops in the middle of its main peak"
+}
+
+fn with_size(input: Histogram, marks: Landmarks, found: [Interpretation]) -> List<Text> {
+  var paragraphs = List<Text>()
+  if found.size > 1 {
+    paragraphs.push("""
+      Halving the depth fits about as well, so the histogram can't choose between
+      these interpretations. An inbred line points to the one whose copies differ least.
+      """)
+  }
+
+  paragraphs.push(figures(marks, found))
+  if landmarks.is_capped(input) {
+    paragraphs.push("""
+      Warning: the histogram seems capped at {input.last_row().depth.with_commas()}, so the size and the repeated
+      share may be too low. Count the words again with a higher cap.
+      """)
+  }
+
+  if found.all(one => one.misfit > poor_misfit) {
+    paragraphs.push("""
+      Warning: the peaks fit poorly, so don't rely on these figures. The plant may not
+      be diploid, or the sample may be contaminated.
+      """)
+  }
+
+  paragraphs
+}
+
+// A table with a column for each interpretation.
+fn figures(marks: Landmarks, found: [Interpretation]) -> Text {
+  var rows: List<List<Text>> = [
+    row("Genome size (bases)", found, one => one.size.to_fixed(0).with_commas()),
+    row("Repeated share", found, one => percent(one.repeated_share, 1)),
+    row("Bases differing between copies", found, one => {
+      one.differing_bases.map(share => percent(share, 2)) else "too many to tell"
+    }),
+    row("Word depth", found, one => "{one.depth.to_fixed(1)}x"),
+    row("  per chromosome copy", found, one => "{(one.depth / 2.0).to_fixed(1)}x"),
+    row("Misfit", found, one => percent(F64(one.misfit) / 10_000.0, 2)),
+    [],
+    row("Word occurrences", found, one => one.ledger.total.with_commas()),
+    row("  errors (valley at {marks.valley})", found, one => one.ledger.errors.with_commas()),
+    row("  fitted peaks", found, one => one.ledger.peaks.with_commas()),
+    row("  high tail (above {marks.peaks_end})", found, one => one.ledger.tail.with_commas()),
+  ]
+
+  if found.size > 1 {
+    rows.insert(0, [""] + List.filled_by(found.size, index => "Interpretation {index + 1}"))
+  }
+
+  unicode.format_table(rows, [:left] + List.filled(found.size, unicode.Align.right)).trim_end()
+}
+
+fn row(label: Text, found: [Interpretation], cell: fn(Interpretation) -> Text) -> List<Text> {
+  [label] + found.map(cell)
+}
+
+fn percent(share: F64, places: Int) -> Text { "{(share * 100.0).to_fixed(places)}%" }
