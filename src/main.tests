@@ -98,9 +98,10 @@ test "the word length turns differing words into differing bases" with scenarios
   })
 }
 
-test "a capped histogram and a triploid's each get a warning" with scenarios {
+test "a capped histogram and a polyploid's each get a warning" with scenarios {
   with_tool(() => {
     expect report_for(outbred() + "10001 5000\n").contains("seems capped at 10,001")
     expect report_for(samples.ideal(50.0, [4e7, 4e7, 1e8])).contains("the peaks fit poorly")
+    expect report_for(samples.ideal(20.0, [6e7, 3e7, 2e7, 1e8])).contains("the peaks fit poorly")
   })
 }

@@ -4,8 +4,8 @@ import ./estimate { Estimate, Interpretation }
 import ./histogram { Histogram }
 import ./landmarks { Landmarks, NoPeak }
 
-// A tenth of the words at the wrong depth.
-const poor_misfit = 1000
+// A twentieth of the words at the wrong depth.
+const poor_misfit = 500
 
 pub fn write(input: Histogram, outcome: Estimate) -> Text {
   paragraphs = match outcome {
