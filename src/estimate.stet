@@ -34,7 +34,8 @@ fn interpret(input: Histogram, marks: Landmarks, fitted: Fit, word_length: Int) 
     // In a genome with no repeats, noise may put the fitted length a little above the counted one.
     repeated_share: max(1.0 - fitted.curve.genome.unique_length / size, 0.0),
     differing_bases: differing_bases(fitted.curve.genome.differing, word_length),
-    depth,
+    // Rounded as it's printed, so that a depth shown as 30.0 never misses a target of 30.
+    depth: depth.round_to(1),
     misfit: fitted.misfit,
     ledger: parts,
   }

@@ -13,7 +13,8 @@ type Positive = Int where it >= 1
 // often.
 data Options {
   file: cli.FileOrDash?,
-  word_length: Positive = 21,  // the length of the words that were counted
+  word_length: Positive = 21,   // the length of the words that were counted
+  target_depth: Positive = 30,  // the word depth that counts as enough
 }
 
 Options is cli.Cli { file as "FILE", word_length as "-k --word-length" }
@@ -37,7 +38,7 @@ fn main() -> u8 {
   }
 
   outcome = estimate.from_histogram(input, options.word_length)
-  io.write_stdout(report.write(input, outcome)) catch e {
+  io.write_stdout(report.write(input, outcome, options.target_depth)) catch e {
     return report_error(exit_output_lost, "the output is incomplete: {e}")
   }
 

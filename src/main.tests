@@ -42,6 +42,8 @@ test "with no valley, no size is given" with scenarios {
 
     Word occurrences: 10,834
 
+    More sequencing: needed, to bring the genome's peak clear of the errors.
+
     """
 
   with_tool(() => {
@@ -73,6 +75,8 @@ test "a clear histogram gets one column of figures" with scenarios {
       fitted peaks                  3,999,956,444
       high tail (above 175)         1,000,000,000
 
+    More sequencing: not needed. The reads reach the target word depth of 30x.
+
     """
 
   input = outbred() + "1000000000 1\n"  // This adds 25 million repeated bases.
@@ -103,5 +107,37 @@ test "a capped histogram and a polyploid's each get a warning" with scenarios {
     expect report_for(outbred() + "10001 5000\n").contains("seems capped at 10,001")
     expect report_for(samples.ideal(50.0, [4e7, 4e7, 1e8])).contains("the peaks fit poorly")
     expect report_for(samples.ideal(20.0, [6e7, 3e7, 2e7, 1e8])).contains("the peaks fit poorly")
+  })
+}
+
+test "more sequencing is needed below the target depth, and not at it" with scenarios {
+  with_tool(() => {
+    expect report_for(outbred(), "--target-depth 40").contains("sequencing: not needed")
+    expect report_for(outbred(), "--target-depth 41").contains(": needed. It takes 3% more")
+    expect report_for(outbred(), "--target-depth 44").contains(": needed. It takes 10% more")
+    expect report_for(samples.ideal(7.5, [4e7, 8e7])).contains(": needed. It takes 100% more")
+  })
+}
+
+test "the advice covers both interpretations" with scenarios {
+  input = samples.ideal(20.0, [1e8, 5e7])
+  with_tool(() => {
+    expect report_for(input, "--target-depth 20").contains("sequencing: not needed")
+    expect report_for(input).contains("on the interpretation. At the lowest depth, it takes 50%")
+    expect report_for(input, "--target-depth 60").contains(": needed. It takes 200% more")
+  })
+}
+
+test "each other reason for giving no size has its own message and advice" with scenarios {
+  (input, reason, verdict) = each(
+    ("7 5\n8 400\n9 900\n10 500\n11 5", "has no error spike", "unknown"),
+    ("1 900\n8 400\n9 900\n10 800\n11 700", "stops in the middle", "unknown"),
+    ("1 900000\n8 400\n9 900\n10 500\n11 5", "too small to be the genome's", "needed"),
+  )
+
+  with_tool(() => {
+    run = run_command("", input: input)
+    expect run.exit_code == 1 and not run.stdout.contains("Genome size")
+    expect run.stdout.contains(reason) and run.stdout.contains("More sequencing: {verdict}")
   })
 }

@@ -1,5 +1,6 @@
 // Words an estimate for a person to read.
 import unicode
+import ./advice { Advice }
 import ./estimate { Estimate, Interpretation }
 import ./histogram { Histogram }
 import ./landmarks { Landmarks, NoPeak }
@@ -7,13 +8,33 @@ import ./landmarks { Landmarks, NoPeak }
 // A twentieth of the words at the wrong depth.
 const poor_misfit = 500
 
-pub fn write(input: Histogram, outcome: Estimate) -> Text {
+pub fn write(input: Histogram, outcome: Estimate, target_depth: Int) -> Text {
   paragraphs = match outcome {
     :no_size(reason) => without_size(input, reason)
     :sized(marks, found) => with_size(input, marks, found)
   }
 
-  paragraphs.join("\n\n") + "\n"
+  verdict = describe(advice.advise(outcome, F64(target_depth)), target_depth)
+  paragraphs.join("\n\n") + "\n\nMore sequencing: {verdict}.\n"
+}
+
+fn describe(verdict: Advice, target_depth: Int) -> Text {
+  target = "the target word depth of {target_depth}x"
+  match verdict {
+    :enough => "not needed. The reads reach {target}"
+    :more(factor) => "needed. It takes {extra_reads(factor)} to reach {target}"
+    :depends(factor) => """
+      it depends on the interpretation. At the lowest depth, it takes
+      {extra_reads(factor)} to reach {target}
+      """
+    :more_to_find_peak => "needed, to bring the genome's peak clear of the errors"
+    :unknown => "unknown. Count the words again, and keep the whole histogram"
+  }
+}
+
+// Rounds up to a whole percent, but not for a float's last digit.
+fn extra_reads(factor: F64) -> Text {
+  "{((factor - 1.0) * 100.0).round_to(9).ceil().to_fixed(0)}% more reads"
 }
 
 fn without_size(input: Histogram, reason: NoPeak) -> List<Text> {
