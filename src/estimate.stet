@@ -20,6 +20,8 @@ pub data Interpretation {
 pub type Estimate = no_size(NoPeak) | sized(Landmarks, List<Interpretation>)
 
 pub fn from_histogram(input: Histogram, word_length: Int) -> Estimate {
+  claim if result is :sized(found, _) { landmarks.is_valley(input, found) }
+
   marks = landmarks.find(input) catch reason { return :no_size(reason) }
   fits = depths.plausible_fits(Window(input, marks), marks.summit)
   :sized(marks, fits.map(fitted => interpret(input, marks, fitted, word_length)))

@@ -17,12 +17,21 @@ pub data Landmarks {
 
 pub type NoPeak = no_spike | no_valley | minor_peak | cut_off
 
+// The counts fall from the spike to the valley, and rise again to the summit.
+pub spec fn is_valley(input: Histogram, marks: Landmarks) -> Bool {
+  marks.spike < marks.valley < marks.summit
+    and input.words_at(marks.spike) > input.words_at(marks.valley)
+    and input.words_at(marks.summit) > input.words_at(marks.valley)
+}
+
 pub fn find(input: Histogram) -> Landmarks {
+  claim if succeeds { is_valley(input, result) }
+
   spike = find_spike(input)
   valley = find_valley(input, spike) else fail NoPeak.no_valley
   if not is_clearly_more(input.words_at(spike), input.words_at(valley)) { fail NoPeak.no_spike }
 
-  summit = find_summit(input, valley)
+  summit = find_summit(input, valley) else fail NoPeak.no_valley
   if is_capped(input) and not falls_by_half(input, summit) { fail NoPeak.cut_off }
 
   peaks_end = find_peaks_end(input, summit)
@@ -36,7 +45,7 @@ pub fn find(input: Histogram) -> Landmarks {
 pub fn is_capped(input: Histogram) -> Bool { is_clearly_more(input.last_row().words, 0) }
 
 fn is_clearly_more(words: Int, than: Int) -> Bool {
-  F64(words) - F64(than) > noise_margin * (F64(words) + F64(than)).sqrt()
+  words > than and F64(words - than) > noise_margin * (F64(words) + F64(than)).sqrt()
 }
 
 // The median of three neighboring counts, so that one odd row is neither a peak nor a valley.
@@ -51,8 +60,12 @@ fn find_spike(input: Histogram) -> Int {
 
 // The lowest point between the spike and the first clear rise, if there is such a rise.
 fn find_valley(input: Histogram, spike: Int) -> Int? {
+  claim if result is some(found) { found >= spike }
+
   var valley = spike, floor = input.words_at(spike), previous = spike
   for row in input.rows {
+    invariant valley >= spike and previous >= spike
+
     if row.depth <= spike { continue }
 
     // After a gap in the rows, the gap's first depth may be the lowest point.
@@ -71,10 +84,16 @@ fn find_valley(input: Histogram, spike: Int) -> Int? {
   none
 }
 
-fn find_summit(input: Histogram, valley: Int) -> Int {
+fn find_summit(input: Histogram, valley: Int) -> Int? {
   beyond = input.rows.filter(row => row.depth > valley)
-  tallest = beyond.max_by(row => (height(input, row.depth), row.words))
-  tallest?.depth else panic("a rise follows the valley")
+  tallest = try beyond.max_by(row => (solid_height(input, row.depth), row.words))
+  if solid_height(input, tallest.depth) > input.words_at(valley) { tallest.depth } else { none }
+}
+
+// What a row and one of its neighbors both reach. Rows that alternate between high and low look
+// like a rise, but hold no peak.
+fn solid_height(input: Histogram, depth: Int) -> Int {
+  min(height(input, depth), input.words_at(depth))
 }
 
 // The last row is left out, since it may be a pile of deeper words.

@@ -49,3 +49,5 @@ test "a repeat's peak isn't taken for a genome that's still inside the spike" {
   spike: List<Int> = [9000, 6000, 5000, 4500, 4000, 3000, 2000]
   expect find(from_counts(spike + one_peak[1..])) fails NoPeak.minor_peak
 }
+
+expect find(from_counts([900, 9, 0, 0, 0, 500, 0, 500, 0, 5, 0, 1])) fails NoPeak.no_valley
