@@ -22,6 +22,25 @@ printf '1 900\n2 80\n' > in
 expect_exit 1 "$PROGRAM" in
 expect_text out '1,060'
 
+# A wheat-sized genome with a million rows: 10 billion unique bases at a word depth of 40, a fifth
+# of whose words differ, and a tail of one word at each depth, which adds 12.5 billion bases.
+awk 'BEGIN {
+  errors = 5e10; one_copy = 4e9 * exp(-20); two_copies = 8e9 * exp(-40)
+  for (depth = 1; depth <= 1000000; depth++) {
+    one_copy *= 20 / depth; two_copies *= 40 / depth
+    printf "%d %.0f\n", depth, errors + one_copy + two_copies + 1
+    errors /= 10
+  }
+}' > large
+expect_exit 0 "$PROGRAM" < large
+expect_text out 'More sequencing: not needed'
+tr -d , < out | awk '
+  /^Genome size/ { size = $NF }
+  /^Word occurrences/ { total = $NF }
+  /^  (errors|fitted peaks|high tail)/ { parts += $NF }
+  END { exit !(size > 22.48e9 && size < 22.52e9 && total > 9e11 && parts == total) }
+' || { cat out; exit 1; }
+
 expect_exit 2 "$PROGRAM" missing
 expect_text err 'no such file or folder'
 
