@@ -56,7 +56,10 @@ pub fn Peaks.words_at(self, depth: F64) -> F64 {
     excess = @overdispersion + @bias * mean
     shape = mean / excess
     ln_ways = (depth + shape).ln_gamma() - shape.ln_gamma() - ln_factorial
-    words += size * (ln_ways + depth * excess.ln() - (depth + shape) * excess.log1p()).exp()
+    ln_chance = ln_ways + depth * excess.ln() - (depth + shape) * excess.log1p()
+
+    // A chance is at most 1, but at depths near 10^17 rounding could make this one overflow.
+    words += size * min(ln_chance, 0.0).exp()
   }
 
   words
