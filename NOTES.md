@@ -1,9 +1,29 @@
 # Notes
 
+## Open questions about the spec
+- **How much sequencing is enough?** We take a word depth of 30, or 15 for each chromosome copy. `--target-depth` changes it.
+- **What is "about as well"?** We take a misfit of at most 1.25 times the best one, plus one percentage point.
+- **Should a histogram with no error spike get a size?** It has no valley after a spike, so we give none.
+- **Are polyploids wanted?** The spec speaks of two chromosome copies, so the model is diploid. A polyploid gets a warning only if it fits poorly.
+
 ## Rules that must always hold
 1. The word occurrences given to errors, fitted peaks and the high tail add up exactly to my input's total.
 2. If there's no valley after the error spike, I'm given no size.
 3. If half the depth fits about as well, I'm shown both interpretations.
 4. I'm never told that I've sequenced enough while an interpretation that I'm shown falls short.
 5. The size, repeated share, difference between the copies and depth are close to my plant's real ones.
-6. A damaged histogram is refused with the line at fault, and is never partly used.
+6. A damaged histogram is refused, with the line at fault if there is one, and is never partly used.
+
+## Other rules
+- Rows may come in any order. A missing depth has no words, depth 0 is ignored, and a repeated depth or a total above 2^63 - 1 is refused.
+- The spike's top may be at depth 1, 2 or 3, or in the first row if the histogram starts deeper.
+- A valley needs a fall and then a rise, each of over four standard deviations of counting noise. One odd row doesn't make one.
+- No size is given if the peak is too small to be the genome's: the spike has over five times the peaks' occurrences, or over half of them at depth 4 and deeper.
+- A histogram whose deepest words number more than 16 is taken to be capped. That row counts as tail at its stated depth, with a warning. If the cap comes before the tallest peak has fallen by half, no size is given.
+- The high tail is everything deeper than 4.5 times the tallest peak's top.
+- Before the valley, errors are the words that the peaks don't explain. From there to the tallest peak, they're the fitted foot of the spike.
+- A fit may not have more repeats of any one copy number than unique words.
+- Twice the best depth is tried as well as half, so a poor fit can have three interpretations. They're in order of depth, lowest first, and not of merit.
+- The differing bases are "too many to tell" if the copies share under 1% of their words.
+- There's a warning if every interpretation's misfit is above 5%.
+- The depth is compared with the target as it's printed, to one decimal place.
