@@ -5,8 +5,11 @@ pub type Count = Int where it >= 0
 // `words` distinct words were each seen `depth` times.
 pub data Row { depth: Count, words: Count }
 
-// The rows are in order of depth, and a depth that has no row has no words.
+// A depth that has no row has no words.
 pub type Histogram { pub readonly rows: List<Row>, pub readonly total: Count }
+  claim not @rows.is_empty()
+  claim every row in @rows { row.depth > 0 and row.words > 0 }
+  claim @rows.strictly_sorted((a, b) => a.depth < b.depth)
   claim @total == @rows.sum(row => row.depth * row.words)
 
 pub table Problem | message: Str {
@@ -25,6 +28,11 @@ pub fn Invalid.message(self) -> Text {
 pub fn parse(text: Str) -> Histogram {
   var rows = List<Row>(), depths = Set<Int>()
   for index, line in text.lines() {
+    invariant every row in rows { depths.has(row.depth) and row.depth > 0 and row.words > 0 }
+    invariant every i in 0..rows.size {
+      every j in 0..i { rows[i].depth != rows[j].depth }
+    }
+
     if line.is_blank() or line.trim().starts_with("#") { continue }
     row = parse_row(line) catch problem { fail Invalid { problem, line: index + 1 } }
     if depths.has(row.depth) { fail Invalid { problem: :repeated_depth, line: index + 1 } }
@@ -60,20 +68,40 @@ fn count_occurrences(rows: [Row]) -> Count? {
   total
 }
 
-pub fn Histogram.last_row(self) -> Row { @rows.last() else panic("parse refuses empty input") }
+pub fn Histogram.last_row(self) -> Row {
+  claim every row in @rows { row.depth <= result.depth }
+
+  @rows[@rows.size - 1]
+}
 
 // The rows from depth `first` to depth `last`, including both.
 fn Histogram.between(self, first: Int, last: Int) -> [Row] {
+  claim result == @rows.filter(row => first <= row.depth <= last)
+
   rest = @rows[@rows.partition_point(row => row.depth < first)..]
   rest[..rest.partition_point(row => row.depth <= last)]
 }
 
-pub fn Histogram.words_at(self, depth: Int) -> Int { @words_between(depth, depth) }
+// What the histogram says of a depth, in terms that don't depend on the rows' order.
+pub spec fn Histogram.stated_words(self, depth: Int) -> Int {
+  @rows.sum(row => if row.depth == depth { row.words } else { 0 })
+}
+
+pub fn Histogram.words_at(self, depth: Int) -> Int {
+  claim result == @stated_words(depth)
+
+  @words_between(depth, depth)
+}
 
 pub fn Histogram.words_between(self, first: Int, last: Int) -> Int {
+  claim result == @rows.sum(row => if first <= row.depth <= last { row.words } else { 0 })
+
   @between(first, last).sum(row => row.words)
 }
 
 pub fn Histogram.occurrences_between(self, first: Int, last: Int) -> Int {
+  claim result
+    == @rows.sum(row => if first <= row.depth <= last { row.depth * row.words } else { 0 })
+
   @between(first, last).sum(row => row.depth * row.words)
 }
