@@ -1,11 +1,11 @@
 // Finds the valley after the error spike and the tallest peak beyond it, before anything is fitted.
-import ./histogram { Histogram }
+import ./histogram { Count, Histogram }
 
 // Some counters drop most of the words that were seen once or twice, which moves the spike's top.
 const deepest_spike_top = 3
 
 // Two counts differ only if they're this many standard deviations of counting noise apart.
-const noise_margin = 4.0
+const noise_margin = 4
 
 // Each of these is a depth.
 pub data Landmarks {
@@ -17,11 +17,30 @@ pub data Landmarks {
 
 pub type NoPeak = no_spike | no_valley | minor_peak | cut_off
 
-// The counts fall from the spike to the valley, and rise again to the summit.
+// The counts fall from the spike to the valley, and rise again to the summit. Neither the fall nor
+// the rise is just noise, and the rise isn't one odd row.
 pub spec fn is_valley(input: Histogram, marks: Landmarks) -> Bool {
   marks.spike < marks.valley < marks.summit
-    and input.words_at(marks.spike) > input.words_at(marks.valley)
-    and input.words_at(marks.summit) > input.words_at(marks.valley)
+    and is_beyond_noise(input.stated_words(marks.spike), input.stated_words(marks.valley))
+    and rises_after(input, marks.valley)
+    and input.stated_words(marks.summit) > input.stated_words(marks.valley)
+}
+
+spec fn rises_after(input: Histogram, valley: Int) -> Bool {
+  any depth: Int {
+    depth > valley and is_beyond_noise(median(input, depth), median(input, valley))
+  }
+}
+
+// Over four standard deviations apart. The variance of a difference of counts is their sum.
+spec fn is_beyond_noise(high: Int, low: Int) -> Bool {
+  high > low and (high - low) * (high - low) > 16 * (high + low)
+}
+
+spec fn median(input: Histogram, depth: Int) -> Int {
+  left = input.stated_words(depth - 1)
+  right = input.stated_words(depth + 1)
+  max(min(left, right), min(max(left, right), input.stated_words(depth)))
 }
 
 pub fn find(input: Histogram) -> Landmarks {
@@ -42,14 +61,23 @@ pub fn find(input: Histogram) -> Landmarks {
 
 // Whether the counter stopped at some depth, and dropped the deeper words or piled them in its last
 // row. A whole histogram trails off into rows of a few words.
-pub fn is_capped(input: Histogram) -> Bool { is_clearly_more(input.last_row().words, 0) }
+pub fn is_capped(input: Histogram) -> Bool {
+  claim result == (input.last_row().words > 16)
 
-fn is_clearly_more(words: Int, than: Int) -> Bool {
-  words > than and F64(words - than) > noise_margin * (F64(words) + F64(than)).sqrt()
+  is_clearly_more(input.last_row().words, 0)
+}
+
+fn is_clearly_more(words: Count, than: Count) -> Bool {
+  claim result == is_beyond_noise(words, than)
+
+  excess = i128(words - than)
+  excess > 0 and excess * excess > noise_margin * noise_margin * (i128(words) + than)
 }
 
 // The median of three neighboring counts, so that one odd row is neither a peak nor a valley.
 fn height(input: Histogram, depth: Int) -> Int {
+  claim result == median(input, depth)
+
   [input.words_at(depth - 1), input.words_at(depth), input.words_at(depth + 1)].sorted()[1]
 }
 
@@ -60,11 +88,15 @@ fn find_spike(input: Histogram) -> Int {
 
 // The lowest point between the spike and the first clear rise, if there is such a rise.
 fn find_valley(input: Histogram, spike: Int) -> Int? {
-  claim if result is some(found) { found >= spike }
+  claim if result is some(found) {
+    found == spike or (found > spike and rises_after(input, found))
+  }
 
   var valley = spike, floor = input.words_at(spike), previous = spike
-  for row in input.rows {
-    invariant valley >= spike and previous >= spike
+  for at, row in input.rows {
+    invariant spike <= valley <= previous
+    invariant valley == spike or floor == median(input, valley)
+    invariant previous == spike or every later in input.rows[at..] { later.depth > previous }
 
     if row.depth <= spike { continue }
 

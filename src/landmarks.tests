@@ -51,3 +51,29 @@ test "a repeat's peak isn't taken for a genome that's still inside the spike" {
 }
 
 expect find(from_counts([900, 9, 0, 0, 0, 500, 0, 500, 0, 5, 0, 1])) fails NoPeak.no_valley
+
+// 100 is 4.08 standard deviations from 50, and 3.99 from 51.
+test "the fall has to be over four standard deviations" {
+  peak: List<Int> = [200, 700, 1000, 800, 300, 60, 5]
+  expect find(from_counts([100, 50, 50] + peak)).summit == 6
+  expect find(from_counts([100, 51, 51] + peak)) fails NoPeak.no_spike
+}
+
+test "the rise has to be over four standard deviations" {
+  expect find(from_counts([900, 50, 50, 50, 100, 100, 100, 40, 5])).valley == 2
+  expect find(from_counts([900, 51, 51, 51, 100, 100, 100, 40, 5])) fails NoPeak.no_valley
+}
+
+expect is_clearly_more(Int.max_value(), 0)
+expect not is_clearly_more(Int.max_value(), Int.max_value() - 1)
+
+type Height = Int where 100 <= it <= 1_000_000_000_000
+type Width = Int where 2 <= it <= 20
+
+// The claim of `find` would also hold if it refused everything.
+test "a clear fall and rise is always found" (height: Height, floor: Width, peak: Width) {
+  counts = [4 * height] + List.filled(floor, height / 100) + List.filled(peak, height) + [1]
+  marks = find(from_counts(counts))
+  expect marks.spike == 1
+  expect 1 < marks.valley <= 1 + floor < marks.summit <= 1 + floor + peak
+}
