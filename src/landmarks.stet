@@ -147,5 +147,5 @@ fn is_minor_peak(input: Histogram, valley: Int, peaks_end: Int) -> Bool {
   in_peaks = input.occurrences_between(valley, peaks_end)
   in_spike = input.occurrences_between(1, valley - 1)
   in_spike_foot = input.occurrences_between(deepest_spike_top + 1, valley - 1)
-  in_spike / 5 > in_peaks or in_spike_foot > in_peaks / 2
+  in_spike.ceil_div(5) > in_peaks or in_spike_foot > in_peaks / 2
 }

@@ -77,3 +77,30 @@ test "a clear fall and rise is always found" (height: Height, floor: Width, peak
   expect marks.spike == 1
   expect 1 < marks.valley <= 1 + floor < marks.summit <= 1 + floor + peak
 }
+
+test "the spike's top may be at depth 3, but no deeper unless the histogram starts there" {
+  expect find(from_counts([5, 50] + one_peak)).spike == 3
+  expect find(from_counts([5, 50, 500] + one_peak)) fails NoPeak.no_spike
+  expect find(histogram.parse("5 900\n6 90\n20 500\n21 700\n22 400\n23 3")).spike == 5
+}
+
+// Its words have 33,000 occurrences.
+const small_peak = "10 1000\n11 1000\n12 987\n13 12"
+
+test "the spike may have five times the peaks' occurrences, and no more" {
+  expect find(histogram.parse("1 165000\n{small_peak}")).valley == 2
+  expect find(histogram.parse("1 165001\n{small_peak}")) fails NoPeak.minor_peak
+}
+
+test "from depth 4, the spike may have half the peaks' occurrences, and no more" {
+  spike = "1 9000\n2 8000\n3 7000"
+  expect find(histogram.parse("{spike}\n4 4125\n{small_peak}")).valley == 5
+  expect find(histogram.parse("{spike}\n4 4126\n{small_peak}")) fails NoPeak.minor_peak
+}
+
+test "a capped histogram needs its peak to fall by half before the last row" {
+  up_to_cap = one_peak[..8]  // The median at its summit is 800.
+  expect find(from_counts(up_to_cap + [400, 17])).peaks_end == 9
+  expect find(from_counts(up_to_cap + [401, 17])) fails NoPeak.cut_off
+  expect find(from_counts(up_to_cap + [401, 16])).peaks_end == 31
+}
