@@ -25,15 +25,63 @@ pub fn Invalid.message(self) -> Text {
   if @line is some(line) { "line {line}: {@problem.message}" } else { "{@problem.message}" }
 }
 
+// The times seen and the words, if a line has two whole numbers and nothing else.
+pub spec fn numbers_on(line: Str) -> (Int, Int)? {
+  [depth, words] = line.word_list() else return none
+  (try whole_number(depth), try whole_number(words))
+}
+
+spec fn whole_number(digits: [u8]) -> Int? {
+  if every byte in digits { '0' <= byte <= '9' } { parsed_int(digits) } else { none }
+}
+
+pub spec fn occurrences_on(line: Str) -> Int {
+  if not is_skipped(line) and numbers_on(line) is some((depth, words)) { depth * words } else { 0 }
+}
+
+spec fn words_on(line: Str, at_depth: Int) -> Int {
+  if not is_skipped(line) and numbers_on(line) is some((depth, words)) and depth == at_depth {
+    words
+  } else {
+    0
+  }
+}
+
 pub fn parse(text: Str) -> Histogram {
+  spec lines = text.lines()
+
+  // No line is passed over, and each one counts once, at its own depth.
+  claim if succeeds {
+    every line in lines { is_skipped(line) or numbers_on(line) is not none }
+  }
+
+  claim if succeeds { result.total == lines.sum(line => occurrences_on(line)) }
+  claim if succeeds {
+    every depth: Int {
+      if depth > 0 {
+        result.stated_words(depth) == lines.sum(line => words_on(line, depth))
+      }
+    }
+  }
+
   var rows = List<Row>(), depths = Set<Int>()
   for index, line in text.lines() {
+    invariant every done in lines[..index] { is_skipped(done) or numbers_on(done) is not none }
+    invariant rows.sum(row => row.depth * row.words)
+      == lines[..index].sum(done => occurrences_on(done))
+    invariant every depth: Int {
+      if depth > 0 {
+        rows.sum(row => if row.depth == depth { row.words } else { 0 })
+          == lines[..index].sum(done => words_on(done, depth))
+      }
+    }
+
     invariant every row in rows { depths.has(row.depth) and row.depth > 0 and row.words > 0 }
     invariant every i in 0..rows.size {
       every j in 0..i { rows[i].depth != rows[j].depth }
     }
 
-    if line.is_blank() or line.trim().starts_with("#") { continue }
+    if is_skipped(line) { continue }
     row = parse_row(line) catch problem { fail Invalid { problem, line: index + 1 } }
     if depths.has(row.depth) { fail Invalid { problem: :repeated_depth, line: index + 1 } }
     depths.add(row.depth)
@@ -46,12 +94,20 @@ pub fn parse(text: Str) -> Histogram {
   Histogram { rows, total }
 }
 
+fn is_skipped(line: Str) -> Bool { line.is_blank() or line.trim().starts_with("#") }
+
 fn parse_row(line: Str) -> Row {
+  claim if succeeds {
+    numbers_on(line) is some((seen, count)) and seen == result.depth and count == result.words
+  }
+
   [depth, words] = line.words().list() else fail Problem.not_two_numbers
   Row { depth: parse_count(depth), words: parse_count(words) }
 }
 
 fn parse_count(digits: Str) -> Count {
+  claim if succeeds { whole_number(digits) == result }
+
   if not digits.bytes.all(byte => byte.is_digit()) { fail Problem.not_two_numbers }
   digits.to_int() else fail Problem.too_large
 }
