@@ -47,6 +47,23 @@ spec fn words_on(line: Str, at_depth: Int) -> Int {
   }
 }
 
+spec fn is_row(line: Str) -> Bool {
+  numbers_on(line) is some((depth, words))
+    and max(max(depth, words), depth * words) <= Int.max_value()
+}
+
+spec fn has_depth(line: Str, wanted: Int) -> Bool {
+  not is_skipped(line) and numbers_on(line) is some((depth, _)) and depth == wanted
+}
+
+spec fn is_at_fault(lines: [Str], at: Int) -> Bool {
+  line = lines.get(at) else return false
+  if is_skipped(line) { return false }
+  not is_row(line)
+    or (numbers_on(line) is some((depth, _))
+      and any earlier in 0..at { has_depth(lines[earlier], depth) })
+}
+
 pub fn parse(text: Str) -> Histogram {
   spec lines = text.lines()
 
@@ -66,7 +83,11 @@ pub fn parse(text: Str) -> Histogram {
 
   var rows = List<Row>(), depths = Set<Int>()
   for index, line in text.lines() {
-    invariant every done in lines[..index] { is_skipped(done) or numbers_on(done) is not none }
+    invariant every at in 0..index { not is_at_fault(lines, at) }
+    invariant every depth: Int {
+      depths.has(depth) == any at in 0..index { has_depth(lines[at], depth) }
+    }
+
     invariant rows.sum(row => row.depth * row.words)
       == lines[..index].sum(done => occurrences_on(done))
     invariant every depth: Int {
@@ -97,15 +118,19 @@ pub fn parse(text: Str) -> Histogram {
 fn is_skipped(line: Str) -> Bool { line.is_blank() or line.trim().starts_with("#") }
 
 fn parse_row(line: Str) -> Row {
+  claim succeeds == is_row(line)
   claim if succeeds {
     numbers_on(line) is some((seen, count)) and seen == result.depth and count == result.words
   }
 
   [depth, words] = line.words().list() else fail Problem.not_two_numbers
-  Row { depth: parse_count(depth), words: parse_count(words) }
+  row = Row { depth: parse_count(depth), words: parse_count(words) }
+  if row.depth.checked_mul(row.words) is none { fail Problem.too_large }
+  row
 }
 
 fn parse_count(digits: Str) -> Count {
+  claim succeeds == (whole_number(digits) is some(number) and number <= Int.max_value())
   claim if succeeds { whole_number(digits) == result }
 
   if not digits.bytes.all(byte => byte.is_digit()) { fail Problem.not_two_numbers }
@@ -114,7 +139,8 @@ fn parse_count(digits: Str) -> Count {
 
 // Returns none if the total doesn't fit in an Int.
 fn count_occurrences(rows: [Row]) -> Count? {
-  claim if result is some(total) { total == rows.sum(row => row.depth * row.words) }
+  spec exact = rows.sum(row => row.depth * row.words)
+  claim if result is some(total) { total == exact } else { exact > Int.max_value() }
 
   var total: Count = 0
   for row in rows {

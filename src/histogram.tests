@@ -5,7 +5,8 @@ test "rows may be unsorted, among comments, blank lines and zeros" {
 }
 
 test "a damaged line is refused by its number" {
-  line = each("2", "2 3 4", "2 -3", "-2 3", "2 1.5", "2 1e6", "two 3", "2,3")
+  line =
+    each("2", "2 3 4", "2 -3", "-2 3", "2 1.5", "2 1e6", "two 3", "2,3", "+2 3", "2 3 # a", "; 2 3")
   expect parse("1 5\n\n{line}\n9 9") fails Invalid { problem: :not_two_numbers, line: some(3) }
 }
 
@@ -17,6 +18,11 @@ test "the total is exact up to the largest Int, and refused above it" {
   expect parse("1 9223372036854775805\n2 1").total == Int.max_value()
   text = each("1 9223372036854775806\n2 1", "4294967296 4294967296", "1 9223372036854775808")
   expect parse(text) fails Invalid { problem: :too_large, .. }
+}
+
+test "a line that's too large by itself is refused by its number" {
+  line = each("4294967296 4294967296", "2 9223372036854775808", "9223372036854775808 0")
+  expect parse("1 5\n{line}") fails Invalid { problem: :too_large, line: some(2) }
 }
 
 test "totals and ranges match the lines that were written" (counts: List<u16>, from: u8, to: u8) {
