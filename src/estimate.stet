@@ -19,11 +19,24 @@ pub data Interpretation {
 
 pub type Estimate = no_size(NoPeak) | sized(Landmarks, List<Interpretation>)
 
+spec fn describes(one: Interpretation, fitted: Fit) -> Bool {
+  one.misfit == fitted.misfit
+    and identical(one.depth, (2.0 * fitted.curve.peaks.copy_depth).round_to(1))
+}
+
 pub fn from_histogram(input: Histogram, word_length: Int) -> Estimate {
   claim if result is :sized(found, _) { landmarks.is_valley(input, found) }
+  claim (result is :sized(_, _)) == (landmarks.find(input) succeeds)
+
+  // Each fit that's about as good as the best has an interpretation, and no other fit has one.
+  claim if result is :sized(marks, found) {
+    tried = depths.candidates(Window(input, marks), marks.summit)
+    plausible = tried.filter(fitted => depths.is_plausible(fitted, tried))
+    found.size == plausible.size and every at, one in found { describes(one, plausible[at]) }
+  }
 
   marks = landmarks.find(input) catch reason { return :no_size(reason) }
-  fits = depths.plausible_fits(Window(input, marks), marks.summit)
+  fits = depths.keep_plausible(depths.candidates(Window(input, marks), marks.summit))
   :sized(marks, fits.map(fitted => interpret(input, marks, fitted, word_length)))
 }
 

@@ -147,3 +147,12 @@ test "a peak at an absurd depth is a poor fit, and not a crash" with scenarios {
   input = "1 900\n{depth} 20\n{depth + 1} 20\n{depth + 2} 1\n"
   with_tool(() => { expect report_for(input).contains("the peaks fit poorly") })
 }
+
+test "a peak that fits poorly at every depth is shown at all three" with scenarios {
+  with_tool(() => {
+    shown = report_for("1 20\n12 208\n13 343\n14 1\n15 1\n")
+    expect shown.contains("Interpretation 1 Interpretation 2 Interpretation 3 Genome size")
+    expect shown.contains("Word depth 12.7x 25.5x 48.6x")
+    expect shown.contains("the peaks fit poorly")
+  })
+}
