@@ -11,7 +11,11 @@ pub type Advice =
 
 pub fn advise(outcome: Estimate, target_depth: F64) -> Advice {
   claim (result is :enough)
-    == (outcome is :sized(_, all) and every one in all { one.depth >= target_depth })
+    == (outcome is :sized(_, all)
+      and not all.is_empty()
+      and every one in all { one.depth >= target_depth })
+  claim (result is :depends(_))
+    == (outcome is :sized(_, all) and 0 < all.count(one => one.depth >= target_depth) < all.size)
 
   match outcome {
     :no_size(:no_valley | :minor_peak) => :more_to_find_peak

@@ -17,7 +17,12 @@ pub data Interpretation {
   ledger: Ledger,
 }
 
-pub type Estimate = no_size(NoPeak) | sized(Landmarks, List<Interpretation>)
+pub type Interpretations = List<Interpretation> where not it.is_empty()
+pub type Estimate = no_size(NoPeak) | sized(Landmarks, Interpretations)
+
+pub spec fn adds_up_to(parts: Ledger, total: Int) -> Bool {
+  parts.errors + parts.peaks + parts.tail == total and parts.total == total
+}
 
 spec fn describes(one: Interpretation, fitted: Fit) -> Bool {
   one.misfit == fitted.misfit
@@ -27,6 +32,16 @@ spec fn describes(one: Interpretation, fitted: Fit) -> Bool {
 pub fn from_histogram(input: Histogram, word_length: Int) -> Estimate {
   claim if result is :sized(found, _) { landmarks.is_valley(input, found) }
   claim (result is :sized(_, _)) == (landmarks.find(input) succeeds)
+  claim if result is :sized(marks, found) {
+    not found.is_empty() and every one in found {
+      adds_up_to(one.ledger, input.total)
+        and one.ledger.tail == input.rows.sum(row => if row.depth > marks.peaks_end {
+          row.depth * row.words
+        } else {
+          0
+        })
+    }
+  }
 
   // Each fit that's about as good as the best has an interpretation, and no other fit has one.
   claim if result is :sized(marks, found) {
