@@ -27,7 +27,27 @@ fn report_error(exit_code: u8, message: Str) -> u8 {
   io.report(exit_code, "genome-size: {system.unquoted_line(message)}")
 }
 
+// Only for main's claim.
+fn report_on(input: histogram.Histogram, options: Options) -> Text {
+  report.write(input, estimate.from_histogram(input, options.word_length), options.target_depth)
+}
+
 fn main() -> u8 {
+  // All that's printed is one report, on the whole input, once that has been accepted.
+  claim before histogram.parse(text) {
+    any io.Reader.read_all returned whole { text == whole.utf8_lossy().trim_prefix("\u{feff}") }
+  }
+
+  claim after histogram.parse(_) returned _ { io.write_stdout called }
+  claim before io.write_stdout(printed) {
+    not io.write_stdout called
+      and last histogram.parse(_) returned parsed
+      and last cli.read<Options>(_, _, _, _, _) returned given
+      and printed == report_on(parsed, given).bytes
+  }
+
+  claim never uses Stdout except [io.write_stdout, cli.read, cli.report]  // cli prints the help.
+
   options = cli.read<Options>("genome-size") catch e { return cli.report(e) }
   bytes = io.reader_or_stdin(options.file?.path()).read_all() catch e {
     return report_error(exit_bad_input, "{e}")
