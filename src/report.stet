@@ -4,9 +4,7 @@ import ./advice { Advice }
 import ./estimate { Estimate, Interpretation }
 import ./histogram { Histogram }
 import ./landmarks { Landmarks, NoPeak }
-
-// A twentieth of the words at the wrong depth.
-const poor_misfit = 500
+import ./warnings { Warning }
 
 pub fn write(input: Histogram, outcome: Estimate, target_depth: Int) -> Text {
   paragraphs = match outcome {
@@ -58,21 +56,24 @@ fn with_size(input: Histogram, marks: Landmarks, found: [Interpretation]) -> Lis
   }
 
   paragraphs.push(figures(marks, found))
-  if landmarks.is_capped(input) {
-    paragraphs.push("""
-      Warning: the histogram seems capped at {input.last_row().depth.with_commas()}, so the size and the repeated
-      share may be too low. Count the words again with a higher cap.
-      """)
-  }
-
-  if found.all(one => one.misfit > poor_misfit) {
-    paragraphs.push("""
-      Warning: the peaks fit poorly, so don't rely on these figures. The plant may not
-      be diploid, or the sample may be contaminated.
-      """)
+  for warning in warnings.find(input, found) {
+    paragraphs.push("Warning: {warn_of(warning, input)}")
   }
 
   paragraphs
+}
+
+fn warn_of(warning: Warning, input: Histogram) -> Text {
+  match warning {
+    :capped => """
+      the histogram seems capped at {input.last_row().depth.with_commas()}, so the size and the repeated
+      share may be too low. Count the words again with a higher cap.
+      """
+    :poor_fit => """
+      the peaks fit poorly, so don't rely on these figures. The plant may not
+      be diploid, or the sample may be contaminated.
+      """
+  }
 }
 
 // A table with a column for each interpretation.

@@ -1,0 +1,61 @@
+// These tests make up their interpretations, to reach mixtures that a fit seldom gives.
+import ./ledger
+
+const marks = Landmarks { spike: 1, valley: 3, summit: 10, peaks_end: 45 }
+
+fn sample() -> Histogram { histogram.parse("1 1000\n10 500\n50 4") }
+
+fn made_up(depth: F64, misfit: Int = 100) -> Interpretation {
+  Interpretation {
+    size: 5200.0 / depth,
+    repeated_share: depth / 100.0,
+    differing_bases: if depth < 40.0 { depth / 1000.0 } else { none },
+    depth,
+    misfit,
+    ledger: ledger.divide(sample(), 45, row => if row.depth == 1 { 1000.0 - depth } else { 0.0 }),
+  }
+}
+
+fn report_of(found: List<Interpretation>) -> Text { write(sample(), :sized(marks, found), 30) }
+
+test "each of three interpretations has its own figures in its own column" {
+  expect report_of([made_up(10.0, 501), made_up(20.0, 502), made_up(40.0, 603)]) == """
+    Halving the depth fits about as well, so the histogram can't choose between
+    these interpretations. An inbred line points to the one whose copies differ least.
+
+                                    Interpretation 1  Interpretation 2  Interpretation 3
+    Genome size (bases)                          520               260               130
+    Repeated share                             10.0%             20.0%             40.0%
+    Bases differing between copies             1.00%             2.00%  too many to tell
+    Word depth                                 10.0x             20.0x             40.0x
+      per chromosome copy                       5.0x             10.0x             20.0x
+    Misfit                                     5.01%             5.02%             6.03%
+
+    Word occurrences                           6,200             6,200             6,200
+      errors (valley at 3)                       990               980               960
+      fitted peaks                             5,010             5,020             5,040
+      high tail (above 45)                       200               200               200
+
+    Warning: the peaks fit poorly, so don't rely on these figures. The plant may not
+    be diploid, or the sample may be contaminated.
+
+    More sequencing: it depends on the interpretation. At the lowest depth, it takes
+    200% more reads to reach the target word depth of 30x.
+
+    """
+}
+
+test "the poor fit is warned of only if every interpretation's misfit is above 5%" {
+  (first, second) = (each(500, 501), each(500, 501))
+  shown = report_of([made_up(20.0, first), made_up(40.0, second)])
+  expect shown.contains("the peaks fit poorly") == (first == 501 and second == 501)
+}
+
+type Tenths = Int where 280 <= it <= 320
+type Depths = List<Tenths> where 1 <= it.size <= 3
+
+test "\"not needed\" is never printed with a depth that falls short" (depths: Depths) {
+  shown = report_of(depths.map(tenths => made_up(F64(tenths) / 10.0)))
+  expect depths.all(tenths => shown.contains(" {tenths / 10}.{tenths % 10}x"))
+  expect shown.contains("not needed") == depths.all(tenths => tenths >= 300)
+}
