@@ -1,4 +1,4 @@
-import ./samples { Plant }
+import ./samples { Plant, Sequenced }
 
 fn interpretations_of(text: Str) -> List<Interpretation> {
   match from_histogram(histogram.parse(text), samples.word_length) {
@@ -8,6 +8,18 @@ fn interpretations_of(text: Str) -> List<Interpretation> {
 }
 
 fn is_within(share: F64, found: F64, truth: F64) -> Bool { (found / truth - 1.0).abs() <= share }
+
+// Expects an interpretation that's close to the plant in every figure, and returns it.
+fn check_figures(plant: Plant, reads: Sequenced) -> Interpretation {
+  found = interpretations_of(reads.histogram)
+  right = found.first_where(one => is_within(0.03, one.depth, plant.depth))
+    else panic("no interpretation has the true depth")
+
+  expect is_within(0.03, right.size, F64(plant.size))
+  expect (right.repeated_share - reads.repeated_share).abs() < 0.03
+  expect right.differing_bases is some(share) and (share - plant.differing_bases).abs() < 0.002
+  right
+}
 
 test "the reads of a made-up plant give back what it was made with" {
   plant = each(
@@ -19,14 +31,29 @@ test "the reads of a made-up plant give back what it was made with" {
   )
 
   reads = plant.sequence()
-  found = interpretations_of(reads.histogram)
-  right = found.first_where(one => is_within(0.03, one.depth, plant.depth))
-    else panic("no interpretation has the true depth")
-
-  expect is_within(0.03, right.size, F64(samples.plant_size))
-  expect (right.repeated_share - plant.repeated_share()).abs() < 0.03
-  expect right.differing_bases is some(share) and (share - plant.differing_bases).abs() < 0.002
+  right = check_figures(plant, reads)
   expect is_within(0.01, F64(right.ledger.errors), F64(reads.wrong_occurrences))
+}
+
+test "so do the reads of a crop that's mostly repeats" {
+  set_time_limit(120s)
+  plant = each(
+    samples.crop(
+      List.filled(15, 2) + [3, 3, 3, 5, 8, 20, 50, 150, 400],
+      decay: 0.02,
+      differing_bases: 0.005,
+    ),
+    samples.crop([300, 400], decay: 0.03, differing_bases: 0.01),
+    samples.crop([300, 400], decay: 0.03, differing_bases: 0.0),
+    samples.crop([100, 100, 200, 300], decay: 0.01, differing_bases: 0.005),
+    samples.crop(List.filled(20, 35), decay: 0.0, differing_bases: 0.005),
+    samples.crop(List.filled(10, 70), decay: 0.0, differing_bases: 0.003, error_rate: 0.001),
+    samples.crop([700], decay: 0.0, differing_bases: 0.01, error_rate: 0.001),
+  )
+
+  reads = plant.sequence()
+  expect reads.repeated_share > 0.6
+  _ = check_figures(plant, reads)
 }
 
 test "the high tail counts toward the size, as repeats" {

@@ -21,32 +21,52 @@ pub fn ideal(copy_depth: F64, sizes: [F64]) -> Text {
 }
 
 pub const word_length = 21
-pub const plant_size = 40_000
 const read_length = 50
-const repeat_length = 1000
 
-// `families` has the number of copies of each repeat. The depth is of words without an error.
-pub data Plant { families: List<Int>, differing_bases: F64, depth: F64 }
+pub data Plant {
+  families: List<Int>,  // The number of copies of each repeat.
+  differing_bases: F64,
+  depth: F64,  // Of words without an error.
+  size: Int = 40_000,
+  repeat_length: Int = 1000,
+  decay: F64 = 0.0,  // The share of bases that have changed in each copy of a repeat.
+  error_rate: F64 = 0.005,
+}
 
-pub fn Plant.repeated_share(self) -> F64 { F64(@families.sum() * repeat_length) / F64(plant_size) }
+// A plant of 175,000 bases, which has room for hundreds of copies of a repeat.
+pub fn crop(
+  families: List<Int>,
+  decay: F64,
+  differing_bases: F64,
+  error_rate: F64 = 0.002,
+) -> Plant {
+  Plant {
+    families,
+    differing_bases,
+    depth: 36.0,
+    size: 175_000,
+    repeat_length: 200,
+    decay,
+    error_rate,
+  }
+}
 
-pub data Sequenced { histogram: Text, wrong_occurrences: Int }
+pub data Sequenced { histogram: Text, wrong_occurrences: Int, repeated_share: F64 }
 
 // Makes up a pair of chromosomes, reads them with errors, and counts the words in the reads.
 pub fn Plant.sequence(self) -> Sequenced {
-  error_rate = 0.005
   var rng = random.new(7)
   first = @chromosome(edit rng)
   pair = [mutate(first, @differing_bases, edit rng), first]
-  words_per_read = F64(read_length - word_length + 1) * (1.0 - error_rate).powi(word_length)
-  reads = (@depth * F64(plant_size) / words_per_read).to_int() else panic("the depth is finite")
+  words_per_read = F64(read_length - word_length + 1) * (1.0 - @error_rate).powi(word_length)
+  reads = (@depth * F64(@size) / words_per_read).to_int() else panic("the depth is finite")
 
   var seen = Map<Int, Int>(), wrong_occurrences = 0
   for _ in 0..reads {
-    start = rng.below(plant_size - read_length + 1)
+    start = rng.below(@size - read_length + 1)
     truth = pair[rng.below(2)][start..start + read_length]
     true_words = words_of(truth)
-    for at, word in words_of(mutate(truth, error_rate, edit rng)) {
+    for at, word in words_of(mutate(truth, @error_rate, edit rng)) {
       seen.increment(word)
       if word != true_words[at] { wrong_occurrences += 1 }
     }
@@ -55,17 +75,27 @@ pub fn Plant.sequence(self) -> Sequenced {
   var words_by_depth = Map<Int, Int>()
   for _, depth in seen { words_by_depth.increment(depth) }
   lines = words_by_depth.map((depth, words) => "{depth} {words}\n")
-  Sequenced { histogram: lines.join(""), wrong_occurrences }
+  Sequenced { histogram: lines.join(""), wrong_occurrences, repeated_share: repeated_share(first) }
+}
+
+// The share of a chromosome's words that it has in more than one place.
+fn repeated_share(chromosome: [Int]) -> F64 {
+  words = words_of(chromosome)
+  var places = Map<Int, Int>()
+  for word in words { places.increment(word) }
+  1.0 - F64(places.count((_, count) => count == 1)) / F64(words.size)
 }
 
 fn Plant.chromosome(self, edit rng: random.Rng) -> List<Int> {
   var bases = List<Int>()
   for copies in @families {
-    unit = List.filled_by(repeat_length, _ => rng.below(4))
-    for _ in 0..copies { bases.extend(unit) }
+    unit = List.filled_by(@repeat_length, _ => rng.below(4))
+    for _ in 0..copies {
+      bases.extend(if @decay > 0.0 { mutate(unit, @decay, edit rng) } else { unit })
+    }
   }
 
-  while bases.size < plant_size { bases.push(rng.below(4)) }
+  while bases.size < @size { bases.push(rng.below(4)) }
   bases
 }
 
