@@ -29,7 +29,8 @@ fn report_error(exit_code: u8, message: Str) -> u8 {
 
 // Only for main's claim.
 fn report_on(input: histogram.Histogram, options: Options) -> Text {
-  report.write(input, estimate.from_histogram(input, options.word_length), options.target_depth)
+  outcome = estimate.from_histogram(input, options.word_length)
+  report.write(input, outcome, options.word_length, options.target_depth)
 }
 
 fn main() -> u8 {
@@ -58,7 +59,7 @@ fn main() -> u8 {
   }
 
   outcome = estimate.from_histogram(input, options.word_length)
-  io.write_stdout(report.write(input, outcome, options.target_depth)) catch e {
+  io.write_stdout(report.write(input, outcome, options.word_length, options.target_depth)) catch e {
     return report_error(exit_output_lost, "the output is incomplete: {e}")
   }
 

@@ -6,10 +6,10 @@ import ./histogram { Histogram }
 import ./landmarks { Landmarks, NoPeak }
 import ./warnings { Warning }
 
-pub fn write(input: Histogram, outcome: Estimate, target_depth: Int) -> Text {
+pub fn write(input: Histogram, outcome: Estimate, word_length: Int, target_depth: Int) -> Text {
   paragraphs = match outcome {
     :no_size(reason) => without_size(input, reason)
-    :sized(marks, found) => with_size(input, marks, found)
+    :sized(marks, found) => with_size(input, marks, found, word_length)
   }
 
   verdict = describe(advice.advise(outcome, F64(target_depth)), target_depth)
@@ -46,7 +46,12 @@ table explain(reason: NoPeak) -> Str {
   :cut_off    => "the histogram stops in the middle of its main peak"
 }
 
-fn with_size(input: Histogram, marks: Landmarks, found: [Interpretation]) -> List<Text> {
+fn with_size(
+  input: Histogram,
+  marks: Landmarks,
+  found: [Interpretation],
+  word_length: Int,
+) -> List<Text> {
   var paragraphs = List<Text>()
   if found.size > 1 {
     paragraphs.push("""
@@ -56,7 +61,7 @@ fn with_size(input: Histogram, marks: Landmarks, found: [Interpretation]) -> Lis
   }
 
   paragraphs.push(figures(marks, found))
-  for warning in warnings.find(input, found) {
+  for warning in warnings.find(input, marks, found, word_length) {
     paragraphs.push("Warning: {warn_of(warning, input)}")
   }
 
@@ -72,6 +77,10 @@ fn warn_of(warning: Warning, input: Histogram) -> Text {
     :poor_fit => """
       the peaks fit poorly, so don't rely on these figures. The plant may not
       be diploid, or the sample may be contaminated.
+      """
+    :misread_repeats => """
+      some repeats are so deep that their misreadings could make the tallest peak.
+      If they do, the size is several times too high and the depth too low. Look for a deeper peak.
       """
   }
 }

@@ -16,7 +16,7 @@ fn made_up(depth: F64, misfit: Int = 100) -> Interpretation {
   }
 }
 
-fn report_of(found: List<Interpretation>) -> Text { write(sample(), :sized(marks, found), 30) }
+fn report_of(found: List<Interpretation>) -> Text { write(sample(), :sized(marks, found), 21, 30) }
 
 test "each of three interpretations has its own figures in its own column" {
   expect report_of([made_up(10.0, 501), made_up(20.0, 502), made_up(40.0, 603)]) == """

@@ -1,0 +1,31 @@
+import ./samples
+
+fn warnings_for(text: Str, word_length: Int = samples.word_length) -> List<Warning> {
+  input = histogram.parse(text)
+  :sized(marks, found) = estimate.from_histogram(input, word_length) else panic("expected a size")
+  find(input, marks, found, word_length)
+}
+
+// Each of these fits well at a fraction of its depth, and gets several times its size.
+test "a peak that's made of misread repeats is warned of" {
+  set_time_limit(120s)
+  plant = each(
+    samples.crop(List.filled(7, 100), decay: 0.0, differing_bases: 0.0, error_rate: 0.005),
+    samples.crop([230, 230, 230], decay: 0.0, differing_bases: 0.003, error_rate: 0.004),
+  )
+
+  expect warnings_for(plant.sequence().histogram) == [:misread_repeats]
+}
+
+test "a crop whose repeats have decayed gets no warning" {
+  set_time_limit(120s)
+  plant = samples.crop([300, 400], decay: 0.03, differing_bases: 0.01)
+  expect warnings_for(plant.sequence().histogram).is_empty()
+}
+
+test "the misreadings of words 150 times as deep have to come to half of the peaks' words" {
+  peak = "1 9000\n9 150\n10 204\n11 150\n"  // 504 words, and four deep ones have 252 misreadings.
+  expect warnings_for(peak + "1500 4").has(:misread_repeats)
+  expect not warnings_for(peak + each("1499 4", "1500 3")).has(:misread_repeats)
+  expect not warnings_for(peak + "1500 4", word_length: 20).has(:misread_repeats)
+}
