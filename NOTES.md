@@ -26,5 +26,5 @@
 - Twice the best depth is tried as well as half, so a poor fit can have three interpretations. They're in order of depth, lowest first, and not of merit.
 - The differing bases are "too many to tell" if the copies share under 1% of their words.
 - There's a warning if every interpretation's misfit is above 5%.
-- There's a warning if misread repeats could make the tallest peak: the words at 150 times its depth or more, with three misreadings for each base, come to at least half of the words in the peaks.
+- There's a warning if misread repeats could make the tallest peak: the words at 150 times its depth or more, with three misreadings for each base, come to at least half of the words from the valley to 1.5 times its depth.
 - The depth is compared with the target as it's printed, to one decimal place.

@@ -30,9 +30,10 @@ pub fn find(
 
 // A word has three misreadings for each of its bases. Those of a repeat with many identical copies
 // are seen so often that they form a peak, which fits as well as the genome's and may be taller.
-// So this asks whether the very deep words could account for half of the words in the peaks.
+// So this asks whether the very deep words could account for half of the words around the summit.
+// The genome's own peak may be further on in the fitted range, so that isn't counted.
 fn may_be_misread_repeats(input: Histogram, marks: Landmarks, word_length: Int) -> Bool {
   very_deep = marks.summit.checked_mul(min_misreading_ratio) else return false
   misreadings = 3.0 * F64(word_length) * F64(input.words_between(very_deep, Int.max_value()))
-  misreadings >= F64(input.words_between(marks.valley, marks.peaks_end)) / 2.0
+  misreadings >= F64(input.words_between(marks.valley, marks.summit * 3 / 2)) / 2.0
 }

@@ -12,6 +12,7 @@ test "a peak that's made of misread repeats is warned of" {
   plant = each(
     samples.crop(List.filled(7, 100), decay: 0.0, differing_bases: 0.0, error_rate: 0.005),
     samples.crop([230, 230, 230], decay: 0.0, differing_bases: 0.003, error_rate: 0.004),
+    samples.crop([220, 220, 220], decay: 0.0, differing_bases: 0.003, error_rate: 0.004),
   )
 
   expect warnings_for(plant.sequence().histogram) == [:misread_repeats]
@@ -23,9 +24,10 @@ test "a crop whose repeats have decayed gets no warning" {
   expect warnings_for(plant.sequence().histogram).is_empty()
 }
 
-test "the misreadings of words 150 times as deep have to come to half of the peaks' words" {
+test "the misreadings of words 150 times as deep have to come to half of the summit's words" {
   peak = "1 9000\n9 150\n10 204\n11 150\n"  // 504 words, and four deep ones have 252 misreadings.
   expect warnings_for(peak + "1500 4").has(:misread_repeats)
-  expect not warnings_for(peak + each("1499 4", "1500 3")).has(:misread_repeats)
+  expect warnings_for(peak + "16 100\n1500 4").has(:misread_repeats)
+  expect not warnings_for(peak + each("1499 4", "1500 3", "15 1\n1500 4")).has(:misread_repeats)
   expect not warnings_for(peak + "1500 4", word_length: 20).has(:misread_repeats)
 }
