@@ -72,6 +72,27 @@ test "half the depth means twice the size" {
   expect whole.differing_bases is none
 }
 
+test "the differing bases can be told until the copies share under 1% of their words" {
+  expect differing_bases(0.989, 21) is some(share) and is_within(0.001, share, 0.1933)
+  expect differing_bases(0.991, 21) is none
+}
+
+test "a plant with no repeats never gets a share below zero" {
+  found = interpretations_of(samples.ideal(each(7.5, 12.0, 20.0, 50.0), [4e7, 8e7]))
+  expect found.size == 1 and 0.0 <= found[0].repeated_share < 0.001
+}
+
+test "the spike's foot counts as errors up to the summit, and no further" {
+  input = histogram.parse(samples.ideal(20.0, [4e7, 8e7]))
+  marks = landmarks.find(input)
+  var fitted = Window(input, marks).fit_near(20.0, 1.05)
+  fitted.curve.spike = fit.Spike { start: 1.0, height: 7.0, power: 0.0, rate: 0.0 }
+  for row in input.rows {
+    if row.depth < marks.valley { continue }
+    expect expected_errors(row, marks, fitted) == if row.depth < marks.summit { 7.0 } else { 0.0 }
+  }
+}
+
 test "a sample too shallow to have a valley gets no size" {
   expect interpretations_of(samples.ideal(each(0.3, 1.0, 1.5), [4e7, 8e7])).is_empty()
 }

@@ -10,6 +10,7 @@ test "a damaged line is refused by its number" {
   expect parse("1 5\n\n{line}\n9 9") fails Invalid { problem: :not_two_numbers, line: some(3) }
 }
 
+expect parse("1 5\n  # 2 3").total == 5
 expect parse("1 0\n1 5") fails Invalid { problem: :repeated_depth, line: some(2) }
 expect parse("") fails Invalid { problem: :empty, .. }
 expect parse("0 4\n1 0") fails Invalid { problem: :empty, .. }

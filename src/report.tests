@@ -51,6 +51,10 @@ test "the poor fit is warned of only if every interpretation's misfit is above 5
   expect shown.contains("the peaks fit poorly") == (first == 501 and second == 501)
 }
 
+test "the extra reads are rounded up, so that they do reach the target" {
+  expect report_of([made_up(29.9)]).contains("It takes 1% more reads")
+}
+
 type Tenths = Int where 280 <= it <= 320
 type Depths = List<Tenths> where 1 <= it.size <= 3
 
