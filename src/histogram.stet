@@ -26,7 +26,7 @@ pub fn Invalid.message(self) -> Text {
 }
 
 // The times seen and the words, if a line has two whole numbers and nothing else.
-pub spec fn numbers_on(line: Str) -> (Int, Int)? {
+spec fn numbers_on(line: Str) -> (Int, Int)? {
   [depth, words] = line.word_list() else return none
   (try whole_number(depth), try whole_number(words))
 }
@@ -35,7 +35,7 @@ spec fn whole_number(digits: [u8]) -> Int? {
   if every byte in digits { '0' <= byte <= '9' } { parsed_int(digits) } else { none }
 }
 
-pub spec fn occurrences_on(line: Str) -> Int {
+spec fn occurrences_on(line: Str) -> Int {
   if not is_skipped(line) and numbers_on(line) is some((depth, words)) { depth * words } else { 0 }
 }
 
@@ -66,13 +66,25 @@ spec fn is_at_fault(lines: [Str], at: Int) -> Bool {
 
 pub fn parse(text: Str) -> Histogram {
   spec lines = text.lines()
+  spec stated_total = lines.sum(line => occurrences_on(line))
+
+  // A refusal names the first line at fault. If there's none, only the total can be a reason.
+  claim if fails Invalid { line: some(number), .. } {
+    is_at_fault(lines, number - 1) and every at in 0..number - 1 { not is_at_fault(lines, at) }
+  }
+
+  claim if succeeds or fails Invalid { line: none, .. } {
+    every at in 0..lines.size { not is_at_fault(lines, at) }
+  }
+
+  claim if fails Invalid { line: none, .. } { not (0 < stated_total <= Int.max_value()) }
 
   // No line is passed over, and each one counts once, at its own depth.
   claim if succeeds {
     every line in lines { is_skipped(line) or numbers_on(line) is not none }
   }
 
-  claim if succeeds { result.total == lines.sum(line => occurrences_on(line)) }
+  claim if succeeds { result.total == stated_total }
   claim if succeeds {
     every depth: Int {
       if depth > 0 {
@@ -151,7 +163,7 @@ fn count_occurrences(rows: [Row]) -> Count? {
 }
 
 pub fn Histogram.last_row(self) -> Row {
-  claim every row in @rows { row.depth <= result.depth }
+  claim @rows.has(result) and every row in @rows { row.depth <= result.depth }
 
   @rows[@rows.size - 1]
 }
