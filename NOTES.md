@@ -5,6 +5,7 @@
 - **What is "about as well"?** We take a misfit of at most 1.25 times the best one, plus one percentage point.
 - **Should a histogram with no error spike get a size?** It has no valley after a spike, so we give none.
 - **Are polyploids wanted?** The spec speaks of two chromosome copies, so the model is diploid. A polyploid gets a warning only if it fits poorly.
+- **Should misread repeats be modeled?** A plant that's mostly identical copies of a repeat can break rule 5, as README.md describes. We warn of the worst case and still give the size, since a plant whose size is right can get the same warning.
 
 ## Rules that must always hold
 1. The word occurrences given to errors, fitted peaks and the high tail add up exactly to my input's total.

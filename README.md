@@ -47,18 +47,49 @@ output was lost.
 Chloroplast and mitochondrial words can't be told from repeats, so they add to the size unless you
 remove their reads first.
 
+## Where the figures can be wrong
+These were seen on simulated data. It hasn't been tried on real reads.
+- **Repeats with a hundred or more nearly identical copies.** The same misreadings recur, and pass
+  for the genome's words, so the errors come out too low. If they form the tallest peak, the size is
+  several times too high, and there's a warning. Short of that there may be none: the size can be 20%
+  too high, or double if the chromosome copies differ by 2%. The repeated share can be several points
+  too low, and the differing bases double.
+- **An inbred line with more duplicated words than unique ones** is taken for an outbred plant of
+  half the size, with no second column.
+- **A word depth under 25 with wide peaks** can give a size up to 15% too high.
+
 ## What's proved
-For every run that finishes:
-- Errors, fitted peaks and the high tail add up exactly to the total of the rows that were read,
-  whatever the fit, and the tail is exactly the rows beyond the fitted range.
-- A size is given only if the counts fall to a valley and rise again. Looking up a depth's count, and
-  telling a real valley from noise, are only tested.
-- Of the fits at the best depth, half of it and twice it, those that are about as good as the best of
-  the three are kept, and no others. Finding the fits and measuring their misfit are only tested.
-- The advice is "not needed" exactly when there's a size and every interpretation reaches the target.
+Each of these holds for every run that finishes.
+- **Input.** A histogram is accepted exactly when each line is skipped or has two whole numbers, no
+  depth is given twice, there's at least one word occurrence, and nothing is above 2^63 - 1. A refusal
+  names the first line at fault, if there is one. Each line of an accepted histogram counts once, at
+  its own depth. Which lines are skipped, and the wording of a refusal, are only tested.
+- **Sums.** In every interpretation, errors, fitted peaks and the high tail add up exactly to the
+  total of the input's lines, and the tail is exactly the rows beyond the fitted range. Where that
+  range ends, and the split between errors and peaks, are only tested.
+- **Valley.** A size is given only if the counts fall and then rise again, each by over four standard
+  deviations of counting noise. The rise is between medians of three rows. That the fall starts at
+  the error spike, that a valley which is there is found, and the other reasons for giving no size
+  are only tested.
+- **Interpretations.** Fits are tried near the best one's depth, half of it and twice it. Each that's
+  about as good as the best of the three becomes an interpretation, with its own depth and misfit. No
+  other does, and there's always at least one. That a fit stays near the depth it was asked for, that
+  it's the best there, and its misfit are only tested.
+- **Advice.** It's "not needed" exactly when there's a size and every interpretation reaches the
+  target, and "it depends" exactly when only some do. How many more reads it takes is only tested.
+- **Warnings.** A size gets the poor-fit warning exactly when every interpretation's misfit is above
+  5%, and the cap warning exactly when the deepest row has more than 16 words. The warning of misread
+  repeats is only tested.
+- **Output.** Apart from its help, the command writes to standard output only once, after the whole
+  input is accepted, and what it writes is the report on that input with your options.
+
+The proofs stop where the estimate, the advice and the warnings are put into words. That the report
+shows them all, with each figure in its own column, is only tested.
 
 ## What's only tested
-Reading the file, printing the report, and the accuracy of the figures. On simulated reads of five
-made-up plants, one of the interpretations has the size and depth within 3%, the repeated share
-within 3 points and the differing bases within 0.2 points. It hasn't been tried on real reads.
-Indexes and integer overflow are checked at run time.
+Besides the parts named above: the exit codes, and the accuracy of the figures. On simulated reads of
+twelve made-up plants, one of the interpretations has the size and depth within 3%, the repeated share
+within 3 points and the differing bases within 0.2 points. Seven of those plants are over 60% repeats,
+with up to 700 copies.
+
+Indexes, integer overflow and the bounds of the fit's parameters are checked at run time.
