@@ -56,6 +56,11 @@ test "so do the reads of a crop that's mostly repeats" {
   _ = check_figures(plant, reads)
 }
 
+test "a genome that's mostly duplicated isn't given only half or twice its size" {
+  found = interpretations_of(samples.duplicated(24.0, share: 0.8, differing: each(0.02, 0.35)))
+  expect found.any(one => is_within(0.03, one.size, 1e8))
+}
+
 test "the high tail counts toward the size, as repeats" {
   [found] = interpretations_of(samples.ideal(20.0, [4e7, 8e7]) + "1000000000 4\n")
     else panic("expected one interpretation")

@@ -20,6 +20,18 @@ pub fn ideal(copy_depth: F64, sizes: [F64]) -> Text {
   text
 }
 
+// A plant of 100 million bases, a share of which is in two places, as after a doubling of its
+// genome. `differing` is the share of words that differ between its chromosome copies.
+pub fn duplicated(depth: F64, share: F64, differing: F64) -> Text {
+  (unique, pairs, same) = (1e8 * (1.0 - share), 1e8 * share / 2.0, 1.0 - differing)
+  ideal(depth / 2.0, [
+    1e8 * differing + unique * differing,
+    unique * same + pairs * differing * differing,
+    2.0 * pairs * same * differing,
+    pairs * same * same,
+  ])
+}
+
 pub const word_length = 21
 const read_length = 50
 
