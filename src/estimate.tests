@@ -61,6 +61,26 @@ test "a genome that's mostly duplicated isn't given only half or twice its size"
   expect found.any(one => is_within(0.03, one.size, 1e8))
 }
 
+type WordDepth = Int where 24 <= it <= 80
+type DuplicatedPercent = Int where 0 <= it <= 95
+
+// With hardly any differing words, a duplicated plant has the histogram of one half its size.
+type DifferingPercent = Int where 2 <= it <= 50
+
+test "the true figures are shown however much of the genome is duplicated" (
+  depth: WordDepth,
+  duplicated: DuplicatedPercent,
+  differing: DifferingPercent,
+) {
+  share = F64(duplicated) / 100.0
+  found = interpretations_of(samples.duplicated(F64(depth), share, F64(differing) / 100.0))
+  expect found.any(one => {
+    is_within(0.03, one.size, 1e8)
+      and is_within(0.03, one.depth, F64(depth))
+      and (one.repeated_share - share).abs() < 0.03
+  })
+}
+
 test "the high tail counts toward the size, as repeats" {
   [found] = interpretations_of(samples.ideal(20.0, [4e7, 8e7]) + "1000000000 4\n")
     else panic("expected one interpretation")
