@@ -4,7 +4,7 @@
 - **How much sequencing is enough?** We take a word depth of 30, or 15 for each chromosome copy. `--target-depth` changes it.
 - **What is "about as well"?** We take a misfit of at most 1.25 times the best one, plus one percentage point.
 - **Should a histogram with no error spike get a size?** It has no valley after a spike, so we give none.
-- **Are polyploids wanted?** The spec speaks of two chromosome copies, so the model is diploid. A polyploid gets a warning only if it fits poorly.
+- **Are polyploids wanted?** The spec speaks of two chromosome copies, so the model is diploid. A polyploid gets a warning only if it fits poorly, or as a mostly duplicated diploid.
 - **Should misread repeats be modeled?** A plant that's mostly identical copies of a repeat can break rule 5, as README.md describes. We warn of the worst case and still give the size, since a plant whose size is right can get the same warning.
 
 ## Rules that must always hold
@@ -23,7 +23,7 @@
 - A histogram whose deepest words number more than 16 is taken to be capped. That row counts as tail at its stated depth, with a warning. If the cap comes before the tallest peak has fallen by half, no size is given.
 - The high tail is everything deeper than 4.5 times the tallest peak's top.
 - Before the valley, errors are the words that the peaks don't explain. From there to the tallest peak, they're the fitted foot of the spike.
-- A fit may not have more repeats of any one copy number than unique words.
+- A fit has more repeats of one copy number than unique words only if that's clearly better, and then there's a warning. At half the best depth, such a fit has to be clearly better than the best one too, and is shown beside it and never in its place.
 - Twice the best depth is tried as well as half, so a poor fit can have three interpretations. They're in order of depth, lowest first, and not of merit.
 - The differing bases are "too many to tell" if the copies share under 1% of their words.
 - There's a warning if every interpretation's misfit is above 5%.

@@ -6,34 +6,63 @@ import ./fit { Fit, Window }
 const search_leeway = 1.42
 const rival_leeway = 1.05
 
+// An ordinary fit to a duplicated genome misses its depth by a few percent.
+const duplicated_leeway = 1.1
+
 // The best fit near the summit, between the fits at half and twice its depth. Twice the depth is
 // tried because the best fit may itself be the halved one.
 pub fn candidates(window: Window, summit: Int) -> [Fit; 3] {
   spec middle = result[1].curve.peaks.copy_depth
-  claim identical(result[0], window.fit_near(middle / 2.0, rival_leeway))
-  claim identical(result[2], window.fit_near(middle * 2.0, rival_leeway))
+  claim is_fit_near(result[0], window, middle / 2.0)
+  claim is_fit_near(result[2], window, middle * 2.0)
   claim result[1].misfit <= window.fit_near(F64(summit) / 2.0, search_leeway).misfit
   claim result[1].misfit <= window.fit_near(F64(summit), search_leeway).misfit
 
   as_two_copies = window.fit_near(F64(summit) / 2.0, search_leeway)
   as_one_copy = window.fit_near(F64(summit), search_leeway)
-  best = if as_one_copy.misfit < as_two_copies.misfit { as_one_copy } else { as_two_copies }
+  ordinary = if as_one_copy.misfit < as_two_copies.misfit { as_one_copy } else { as_two_copies }
+  best = or_duplicated(window, ordinary, ordinary.curve.peaks.copy_depth, ordinary.misfit)
 
-  halved = window.fit_near(best.curve.peaks.copy_depth / 2.0, rival_leeway)
-  doubled = window.fit_near(best.curve.peaks.copy_depth * 2.0, rival_leeway)
-  [halved, best, doubled]
+  // A duplicated inbred line at half the depth fits every histogram as well as the best fit does.
+  // So there it has to beat that too, as it does if there's a peak which the best fit leaves out.
+  half = best.curve.peaks.copy_depth / 2.0
+  halved = window.fit_near(half, rival_leeway)
+  twice = best.curve.peaks.copy_depth * 2.0
+  doubled = window.fit_near(twice, rival_leeway)
+  [
+    or_duplicated(window, halved, half, min(halved.misfit, best.misfit)),
+    best,
+    or_duplicated(window, doubled, twice, doubled.misfit),
+  ]
 }
 
-// A fit is ruled out only if another one is clearly better.
+// The ordinary fit near a depth, or a duplicated one that's better.
+spec fn is_fit_near(found: Fit, window: Window, copy_depth: F64) -> Bool {
+  ordinary = window.fit_near(copy_depth, rival_leeway)
+  duplicated = window.fit_near(copy_depth, duplicated_leeway, :duplicated)
+  identical(found, ordinary) or (identical(found, duplicated) and found.misfit < ordinary.misfit)
+}
+
+// Takes the genome to be mostly duplicated only if that's clearly better than the misfit `to_beat`.
+fn or_duplicated(window: Window, take ordinary: Fit, copy_depth: F64, to_beat: fit.Misfit) -> Fit {
+  duplicated = window.fit_near(copy_depth, duplicated_leeway, :duplicated)
+  if is_about_as_good(to_beat, duplicated.misfit) { ordinary } else { duplicated }
+}
+
+// A fit is ruled out only if another one is clearly better. A duplicated genome at half the depth
+// rules out nothing, since its extra peak may be a contaminant's.
 pub spec fn is_plausible(candidate: Fit, fits: [Fit]) -> Bool {
-  every other in fits { 4 * candidate.misfit <= 5 * other.misfit + 400 }
+  every at, other in fits {
+    4 * candidate.misfit <= 5 * other.misfit + 400 or (at == 0 and other.makeup is :duplicated)
+  }
 }
 
 pub fn keep_plausible(fits: [Fit; 3]) -> List<Fit> {
   claim not result.is_empty()
   claim identical(result, fits.filter(candidate => is_plausible(candidate, fits)))
 
-  least = min(fits[0].misfit, min(fits[1].misfit, fits[2].misfit))
+  var least = min(fits[1].misfit, fits[2].misfit)
+  if fits[0].makeup is :ordinary { least = min(least, fits[0].misfit) }
   fits.filter(candidate => is_about_as_good(candidate.misfit, least))
 }
 

@@ -1,6 +1,6 @@
 // Turns a histogram into what a sequencing center wants to know.
 import ./depths
-import ./fit { Fit, Misfit, Window }
+import ./fit { Fit, Makeup, Misfit, Window }
 import ./histogram { Histogram, Row }
 import ./landmarks { Landmarks, NoPeak }
 import ./ledger { Ledger }
@@ -13,6 +13,7 @@ pub data Interpretation {
   repeated_share: F64,
   differing_bases: F64?,  // As a share. It's none if the copies differ too much to measure.
   depth: F64,             // How often a word that's once on each chromosome copy was seen.
+  makeup: Makeup,
   misfit: Misfit,
   ledger: Ledger,
 }
@@ -26,6 +27,7 @@ pub spec fn adds_up_to(parts: Ledger, total: Int) -> Bool {
 
 spec fn describes(one: Interpretation, fitted: Fit) -> Bool {
   one.misfit == fitted.misfit
+    and one.makeup == fitted.makeup
     and identical(one.depth, (2.0 * fitted.curve.peaks.copy_depth).round_to(1))
 }
 
@@ -43,7 +45,7 @@ pub fn from_histogram(input: Histogram, word_length: Int) -> Estimate {
     }
   }
 
-  // Each fit that's about as good as the best has an interpretation, and no other fit has one.
+  // Each plausible fit has an interpretation, and no other fit has one.
   claim if result is :sized(marks, found) {
     tried = depths.candidates(Window(input, marks), marks.summit)
     plausible = tried.filter(fitted => depths.is_plausible(fitted, tried))
@@ -66,6 +68,7 @@ fn interpret(input: Histogram, marks: Landmarks, fitted: Fit, word_length: Int) 
     differing_bases: differing_bases(fitted.curve.genome.differing, word_length),
     // Rounded as it's printed, so that a depth shown as 30.0 never misses a target of 30.
     depth: depth.round_to(1),
+    makeup: fitted.makeup,
     misfit: fitted.misfit,
     ledger: parts,
   }

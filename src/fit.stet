@@ -25,7 +25,13 @@ fn Curve.words_at(self, depth: F64) -> F64 { @peaks.words_at(depth) + @spike.wor
 // How many in 10,000 of the words past the valley a curve puts at the wrong depth.
 pub type Misfit = Int where 0 <= it <= 10_000
 
-pub data Fit { curve: Curve, misfit: Misfit }
+// How many families of any one size a genome may have for each of its unique words.
+pub table Makeup | max_family_ratio: F64 {
+  ordinary       | 1.0
+  duplicated     | 100.0
+}
+
+pub data Fit { curve: Curve, makeup: Makeup, misfit: Misfit }
 
 // The mean number of words at a few neighboring depths.
 data Point { depth: F64, words: F64, is_before_valley: Bool }
@@ -58,15 +64,15 @@ pub fn Window.new(input: Histogram, marks: Landmarks) -> Window {
 }
 
 // The best fit whose depth for one copy is within a factor of `leeway` of `copy_depth`.
-pub fn Window.fit_near(self, copy_depth: F64, leeway: F64) -> Fit {
-  parameters = Unknown.all.map(unknown => @parameter(unknown, copy_depth, leeway))
+pub fn Window.fit_near(self, copy_depth: F64, leeway: F64, makeup: Makeup = :ordinary) -> Fit {
+  parameters = Unknown.all.map(unknown => @parameter(unknown, copy_depth, leeway, makeup))
   solution = least_squares.minimize(parameters, values => {
     curve = @curve_from(unknown => values[Int(unknown)])
     @points.map(point => even_noise(curve.words_at(point.depth)) - even_noise(point.words))
   })
 
   best = @curve_from(unknown => solution.values[Int(unknown)])
-  Fit { curve: best, misfit: @misfit(best) }
+  Fit { curve: best, makeup, misfit: @misfit(best) }
 }
 
 // Anscombe's transform gives every count about the same noise, so the tallest don't decide alone.
@@ -87,21 +93,27 @@ type Unknown =
   | spike_power
   | spike_rate
 
-fn Window.parameter(self, unknown: Unknown, copy_depth: F64, leeway: F64) -> Parameter {
+fn Window.parameter(
+  self,
+  unknown: Unknown,
+  copy_depth: F64,
+  leeway: F64,
+  makeup: Makeup,
+) -> Parameter {
   match unknown {
     :ln_copy_depth => logarithm_near(copy_depth, leeway)
     :overdispersion => Parameter { start: 0.5, low: 0.001, high: 1.0 + copy_depth }
     :bias => Parameter { start: 0.005, low: 0.0, high: 0.25 }
     :ln_unique_length => logarithm_near(@peak_words / 2.0, 100.0)
-    :differing => share(0.2)
-    :pairs | :triples | :quadruples | :larger_families => share(0.05)
+    :differing => Parameter { start: 0.2, low: 0.0, high: 1.0 }
+    :pairs | :triples | :quadruples | :larger_families => {
+      Parameter { start: 0.05, low: 0.0, high: makeup.max_family_ratio }
+    }
     :ln_spike_height => logarithm_near(@points[0].words + 1.0, 1000.0)
     :spike_power => Parameter { start: 3.0, low: 1.0, high: 30.0 }
     :spike_rate => Parameter { start: 0.0, low: 0.0, high: 10.0 }
   }
 }
-
-fn share(start: F64) -> Parameter { Parameter { start, low: 0.0, high: 1.0 } }
 
 fn logarithm_near(start: F64, leeway: F64) -> Parameter {
   Parameter { start: start.ln(), low: (start / leeway).ln(), high: (start * leeway).ln() }

@@ -106,7 +106,7 @@ test "a capped histogram and a polyploid's each get a warning" with scenarios {
   with_tool(() => {
     expect report_for(outbred() + "10001 5000\n").contains("seems capped at 10,001")
     expect report_for(samples.ideal(50.0, [4e7, 4e7, 1e8])).contains("the peaks fit poorly")
-    expect report_for(samples.ideal(20.0, [6e7, 3e7, 2e7, 1e8])).contains("the peaks fit poorly")
+    expect report_for(samples.ideal(20.0, [6e7, 3e7, 2e7, 1e8])).contains("may be a polyploid")
   })
 }
 
@@ -162,5 +162,13 @@ test "very deep repeats get a warning, which depends on the word length" with sc
   with_tool(() => {
     expect report_for(input, "-k 31").contains("their misreadings could make the tallest peak")
     expect not report_for(input).contains("Warning")
+  })
+}
+
+test "a tetraploid keeps its own depth beside the halved one, with a warning" with scenarios {
+  with_tool(() => {
+    shown = report_for(samples.ideal(15.0, [1.5e7, 1.1e7, 1.5e7, 8e7]))
+    expect shown.contains("Word depth 29.9x 58.0x")
+    expect shown.contains("The plant may be a polyploid")
   })
 }

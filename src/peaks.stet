@@ -11,8 +11,7 @@ pub data Genome {
   differing: F64,  // The share of words that differ between the two chromosome copies.
 
   // A family is a word that one set of chromosomes has in several places. These are the families of
-  // two, three, four and each larger size, for each unique word. None is above 1. Without that link
-  // between the peaks, half the depth would fit every histogram just as well.
+  // two, three, four and each larger size, for each unique word.
   family_ratios: [F64; 4],
 }
 

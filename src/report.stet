@@ -55,7 +55,7 @@ fn with_size(
   var paragraphs = List<Text>()
   if found.size > 1 {
     paragraphs.push("""
-      Halving the depth fits about as well, so the histogram can't choose between
+      Halving the depth fits about as well or better, and the histogram can't choose between
       these interpretations. An inbred line points to the one whose copies differ least.
       """)
   }
@@ -77,6 +77,10 @@ fn warn_of(warning: Warning, input: Histogram) -> Text {
     :poor_fit => """
       the peaks fit poorly, so don't rely on these figures. The plant may not
       be diploid, or the sample may be contaminated.
+      """
+    :duplicated => """
+      an interpretation has most of the genome duplicated. The plant may be a
+      polyploid, whose size then counts more than one set, or the sample may be contaminated.
       """
     :misread_repeats => """
       some repeats are so deep that their misreadings could make the tallest peak.

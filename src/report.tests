@@ -11,6 +11,7 @@ fn made_up(depth: F64, misfit: Int = 100) -> Interpretation {
     repeated_share: depth / 100.0,
     differing_bases: if depth < 40.0 { depth / 1000.0 } else { none },
     depth,
+    makeup: :ordinary,
     misfit,
     ledger: ledger.divide(sample(), 45, row => if row.depth == 1 { 1000.0 - depth } else { 0.0 }),
   }
@@ -20,7 +21,7 @@ fn report_of(found: List<Interpretation>) -> Text { write(sample(), :sized(marks
 
 test "each of three interpretations has its own figures in its own column" {
   expect report_of([made_up(10.0, 501), made_up(20.0, 502), made_up(40.0, 603)]) == """
-    Halving the depth fits about as well, so the histogram can't choose between
+    Halving the depth fits about as well or better, and the histogram can't choose between
     these interpretations. An inbred line points to the one whose copies differ least.
 
                                     Interpretation 1  Interpretation 2  Interpretation 3

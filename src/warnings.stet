@@ -10,7 +10,7 @@ const poor_misfit = 500
 // misreading of it.
 const min_misreading_ratio = 150
 
-pub type Warning = capped | poor_fit | misread_repeats
+pub type Warning = capped | poor_fit | duplicated | misread_repeats
 
 pub fn find(
   input: Histogram,
@@ -20,10 +20,12 @@ pub fn find(
 ) -> List<Warning> {
   claim result.has(:capped) == (input.last_row().words > 16)
   claim result.has(:poor_fit) == (not any one in found { one.misfit <= 500 })
+  claim result.has(:duplicated) == (any one in found { one.makeup is :duplicated })
 
   var doubts = List<Warning>()
   if landmarks.is_capped(input) { doubts.push(:capped) }
   if found.all(one => one.misfit > poor_misfit) { doubts.push(:poor_fit) }
+  if found.any(one => one.makeup is :duplicated) { doubts.push(:duplicated) }
   if may_be_misread_repeats(input, marks, word_length) { doubts.push(:misread_repeats) }
   doubts
 }

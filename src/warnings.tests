@@ -9,13 +9,15 @@ fn warnings_for(text: Str, word_length: Int = samples.word_length) -> List<Warni
 // Each of these fits well at a fraction of its depth, and gets several times its size.
 test "a peak that's made of misread repeats is warned of" {
   set_time_limit(120s)
-  plant = each(
-    samples.crop(List.filled(7, 100), decay: 0.0, differing_bases: 0.0, error_rate: 0.005),
-    samples.crop([230, 230, 230], decay: 0.0, differing_bases: 0.003, error_rate: 0.004),
-    samples.crop([220, 220, 220], decay: 0.0, differing_bases: 0.003, error_rate: 0.004),
-  )
-
+  families = List.filled(3, each(230, 220))
+  plant = samples.crop(families, decay: 0.0, differing_bases: 0.003, error_rate: 0.004)
   expect warnings_for(plant.sequence().histogram) == [:misread_repeats]
+}
+
+test "so is one beside which the genome's own peak passes for duplicated words" {
+  set_time_limit(120s)
+  plant = samples.crop(List.filled(7, 100), decay: 0.0, differing_bases: 0.0, error_rate: 0.005)
+  expect warnings_for(plant.sequence().histogram) == [:duplicated, :misread_repeats]
 }
 
 test "a crop whose repeats have decayed gets no warning" {
