@@ -33,3 +33,23 @@ test "the misreadings of words 150 times as deep have to come to half of the sum
   expect not warnings_for(peak + each("1499 4", "1500 3", "15 1\n1500 4")).has(:misread_repeats)
   expect not warnings_for(peak + "1500 4", word_length: 20).has(:misread_repeats)
 }
+
+type Multiple = Int where 2 <= it <= 6
+type Percent = Int where 0 <= it <= 40
+
+// The plant's peaks are at `multiple` and twice `multiple` times the contaminant's depth of 10.
+test "a contaminated sample gets the plant's depth, or a warning" (
+  multiple: Multiple,
+  differing: Percent,
+  foreign_reads: Percent,
+) {
+  var sizes = List.filled(2 * multiple, 0.0)
+  sizes[0] = 1e6 * F64(foreign_reads * 2 * multiple)
+  sizes[multiple - 1] = 2e6 * F64(differing)
+  sizes[2 * multiple - 1] = 1e6 * F64(100 - differing)
+
+  input = histogram.parse(samples.ideal(10.0, sizes))
+  :sized(marks, found) = estimate.from_histogram(input, 21) else panic("expected a size")
+  expect found.any(one => (one.depth / F64(20 * multiple) - 1.0).abs() < 0.03)
+    or not find(input, marks, found, 21).is_empty()
+}
