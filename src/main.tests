@@ -176,5 +176,7 @@ test "a tetraploid keeps its own depth beside the halved one, with a warning" wi
 // The contaminant has a thirteenth of the reads, at a sixth of the plant's depth.
 test "a contaminant that makes the tallest peak is warned of" with scenarios {
   input = samples.ideal(10.0, [5e7, 0.0, 0.0, 0.0, 0.0, 1e8])
-  with_tool(() => { expect report_for(input).contains("Warning") })
+  with_tool(() => {
+    expect report_for(input).contains("the tallest is a contaminant's")
+  })
 }

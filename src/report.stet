@@ -86,6 +86,10 @@ fn warn_of(warning: Warning, input: Histogram) -> Text {
       some repeats are so deep that their misreadings could make the tallest peak.
       If they do, the size is several times too high and the depth too low. Look for a deeper peak.
       """
+    :deeper_peak => """
+      a deeper peak holds more of the reads than the tallest, and was counted as repeats.
+      If it's the plant's own and the tallest is a contaminant's, the size is several times too high.
+      """
   }
 }
 

@@ -10,7 +10,7 @@ const poor_misfit = 500
 // misreading of it.
 const min_misreading_ratio = 150
 
-pub type Warning = capped | poor_fit | duplicated | misread_repeats
+pub type Warning = capped | poor_fit | duplicated | misread_repeats | deeper_peak
 
 pub fn find(
   input: Histogram,
@@ -26,7 +26,12 @@ pub fn find(
   if landmarks.is_capped(input) { doubts.push(:capped) }
   if found.all(one => one.misfit > poor_misfit) { doubts.push(:poor_fit) }
   if found.any(one => one.makeup is :duplicated) { doubts.push(:duplicated) }
-  if may_be_misread_repeats(input, marks, word_length) { doubts.push(:misread_repeats) }
+  if may_be_misread_repeats(input, marks, word_length) {
+    doubts.push(:misread_repeats)
+  } else if has_deeper_peak(input, marks) {
+    doubts.push(:deeper_peak)
+  }
+
   doubts
 }
 
@@ -38,4 +43,28 @@ fn may_be_misread_repeats(input: Histogram, marks: Landmarks, word_length: Int) 
   very_deep = marks.summit.checked_mul(min_misreading_ratio) else return false
   misreadings = 3.0 * F64(word_length) * F64(input.words_between(very_deep, Int.max_value()))
   misreadings >= F64(input.words_between(marks.valley, marks.summit * 3 / 2)) / 2.0
+}
+
+// If another organism makes the tallest peak, the plant's own passes for repeats, and that fits
+// well. But repeats have far fewer words with each doubling of the depth. So this looks for a
+// doubling that has nearly as many as the one before it, and more occurrences than the tallest
+// peak. It needs a tenth of that peak's words too, which a chloroplast or a satellite lacks.
+fn has_deeper_peak(input: Histogram, marks: Landmarks) -> Bool {
+  // The first doubling starts past twice the summit's depth, where the two-copy peak may be.
+  var last = marks.summit.checked_mul(5) else return false
+  tallest_end = marks.summit * 3 / 2
+  tallest_words = input.words_between(marks.valley, tallest_end)
+  tallest_occurrences = input.occurrences_between(marks.valley, tallest_end)
+  while last / 2 < input.last_row().depth {
+    words = input.words_between(last / 2 + 1, last)
+    words_before = input.words_between(max(last / 4, tallest_end) + 1, last / 2)
+    if words >= max(words_before - words_before / 10, tallest_words.ceil_div(10))
+        and input.occurrences_between(last / 2 + 1, last) > tallest_occurrences {
+      return true
+    }
+
+    last = last.checked_add(last / 5) else break
+  }
+
+  false
 }

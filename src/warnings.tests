@@ -53,3 +53,13 @@ test "a contaminated sample gets the plant's depth, or a warning" (
   expect found.any(one => (one.depth / F64(20 * multiple) - 1.0).abs() < 0.03)
     or not find(input, marks, found, 21).is_empty()
 }
+
+test "a deeper peak needs a tenth of the tallest's words, and more occurrences" {
+  peak = "1 9000\n9 150\n10 200\n11 150\n1000 1\n"
+  expect warnings_for(peak + each("200 50", "50 101")).has(:deeper_peak)
+  expect not warnings_for(peak + each("200 49", "50 100")).has(:deeper_peak)
+}
+
+test "the two-copy peak and repeats aren't a deeper peak, though they have more of the reads" {
+  expect warnings_for(samples.ideal(20.0, [1e8, 6e7, 2e7, 2e7])).is_empty()
+}
