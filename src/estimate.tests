@@ -122,6 +122,13 @@ test "a sample too shallow to have a valley gets no size" {
   expect interpretations_of(samples.ideal(each(0.3, 1.0, 1.5), [4e7, 8e7])).is_empty()
 }
 
+// As a counter writes it when it's told to drop the words seen fewer than `first` times.
+fn starting_at(first: Int, whole: Str) -> Text { whole.lines()[first - 1..].join("\n") }
+
+test "the one-copy peak isn't taken for the error spike" {
+  expect interpretations_of(starting_at(25, samples.ideal(20.0, [7e7, 6.5e7]))).is_empty()
+}
+
 type Height = Int where 0 <= it <= 1_000_000_000_000
 data Plateau { width: u8, height: Height }
 
