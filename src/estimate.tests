@@ -1,3 +1,4 @@
+import ./advice
 import ./samples { Plant, Sequenced }
 
 fn interpretations_of(text: Str) -> List<Interpretation> {
@@ -127,6 +128,22 @@ fn starting_at(first: Int, whole: Str) -> Text { whole.lines()[first - 1..].join
 
 test "the one-copy peak isn't taken for the error spike" {
   expect interpretations_of(starting_at(25, samples.ideal(20.0, [7e7, 6.5e7]))).is_empty()
+}
+
+type FirstDepth = Int where 1 <= it <= 70
+
+// The plant has been read at 40x, so it's also wrong to ask for more reads.
+test "wherever a histogram starts, it gets the right size or is to be counted again" (
+  first: FirstDepth,
+  differing: DifferingPercent,
+) {
+  text = starting_at(first, samples.duplicated(40.0, 0.3, F64(differing) / 100.0))
+  outcome = from_histogram(histogram.parse(text), samples.word_length)
+  if outcome is :sized(_, found) {
+    expect found.any(one => is_within(0.01, one.size, 1e8))
+  } else {
+    expect first > 3 and advice.advise(outcome, 30.0) is :unknown
+  }
 }
 
 type Height = Int where 0 <= it <= 1_000_000_000_000
