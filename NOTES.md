@@ -17,7 +17,7 @@
 
 ## Other rules
 - Rows may come in any order. A missing depth has no words, depth 0 is ignored, and a repeated depth or a total above 2^63 - 1 is refused.
-- The spike's top may be at depth 1, 2 or 3, or in the first row if the histogram starts deeper.
+- The spike's top may be at depth 1, 2 or 3, or in the first row if the histogram starts deeper and its tallest peak is at least four times as deep as that. Otherwise such a histogram has no spike, and is to be counted again.
 - A valley needs a fall and then a rise, each of over four standard deviations of counting noise. One odd row doesn't make one.
 - No size is given if the peak is too small to be the genome's: the spike has over five times the peaks' occurrences, or over half of them at depth 4 and deeper.
 - A histogram whose deepest words number more than 16 is taken to be capped. That row counts as tail at its stated depth, with a warning. If the cap comes before the tallest peak has fallen by half, no size is given.

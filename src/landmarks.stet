@@ -47,6 +47,21 @@ pub fn find(input: Histogram) -> Landmarks {
   claim if succeeds { is_valley(input, result) }
 
   spike = find_spike(input)
+  if spike <= deepest_spike_top { return find_after(input, spike) }
+
+  // A histogram that starts deeper may start on one of the genome's peaks. Its first row is the
+  // spike's foot only if there's a peak far beyond it.
+  marks = find_after(input, spike) catch reason {
+    fail if reason is :cut_off { reason } else { NoPeak.no_spike }
+  }
+
+  if spike > marks.summit / 4 { fail NoPeak.no_spike }
+  marks
+}
+
+fn find_after(input: Histogram, spike: Int) -> Landmarks {
+  claim if succeeds { is_valley(input, result) }
+
   valley = find_valley(input, spike) else fail NoPeak.no_valley
   if not is_clearly_more(input.words_at(spike), input.words_at(valley)) { fail NoPeak.no_spike }
 

@@ -84,6 +84,13 @@ test "the spike's top may be at depth 3, but no deeper unless the histogram star
   expect find(histogram.parse("5 900\n6 90\n20 500\n21 700\n22 400\n23 3")).spike == 5
 }
 
+test "a histogram that starts past depth 3 needs a peak four times as deep as its first row" {
+  expect find(histogram.parse("5 900\n6 90\n19 500\n20 700\n21 400\n30 3")).spike == 5
+  expect find(histogram.parse("5 900\n6 90\n18 500\n19 700\n20 400\n30 3")) fails NoPeak.no_spike
+  expect find(histogram.parse("4 900\n5 90\n6 9")) fails NoPeak.no_spike
+  expect find(histogram.parse("3 900\n4 90\n5 9")) fails NoPeak.no_valley
+}
+
 // Its words have 33,000 occurrences.
 const small_peak = "10 1000\n11 1000\n12 987\n13 12"
 
