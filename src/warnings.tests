@@ -63,3 +63,18 @@ test "a deeper peak needs a tenth of the tallest's words, and more occurrences" 
 test "the two-copy peak and repeats aren't a deeper peak, though they have more of the reads" {
   expect warnings_for(samples.ideal(20.0, [1e8, 6e7, 2e7, 2e7])).is_empty()
 }
+
+test "a file that's cut in the middle of a number is warned of" {
+  whole = samples.duplicated(40.0, share: 0.3, differing: 0.2)
+  expect warnings_for(whole.lines()[..64].join("\n") + "\n65 1").has(:capped)
+}
+
+// A plant whose repeats have `words` words at each depth from 201 to 20,000.
+fn with_long_tail(words: Int) -> Text {
+  samples.duplicated(40.0, share: 0.3, differing: 0.2)
+    + List.filled_by(19_800, at => "{201 + at} {words}\n").join("")
+}
+
+test "a cap is warned of where the counter dropped the rest of a thin tail" {
+  expect warnings_for(with_long_tail(7).lines()[..10_000].join("\n")) == [:capped]
+}
