@@ -69,12 +69,25 @@ test "a file that's cut in the middle of a number is warned of" {
   expect warnings_for(whole.lines()[..64].join("\n") + "\n65 1").has(:capped)
 }
 
-// A plant whose repeats have `words` words at each depth from 201 to 20,000.
+// A plant whose repeats add `words` words at each depth up to 20,000.
 fn with_long_tail(words: Int) -> Text {
-  samples.duplicated(40.0, share: 0.3, differing: 0.2)
-    + List.filled_by(19_800, at => "{201 + at} {words}\n").join("")
+  plant = histogram.parse(samples.duplicated(40.0, share: 0.3, differing: 0.2))
+  List.filled_by(20_000, at => "{at + 1} {plant.words_at(at + 1) + words}\n").join("")
 }
 
 test "a cap is warned of where the counter dropped the rest of a thin tail" {
   expect warnings_for(with_long_tail(7).lines()[..10_000].join("\n")) == [:capped]
+}
+
+// A thinner tail can pass for the end of a whole histogram.
+type TailWords = Int where 16 <= it <= 1000
+type Cut = Int where 1 <= it <= 100_000
+
+test "a histogram that's cut at any byte never gets a size without a warning" (
+  words: TailWords,
+  cut: Cut,
+) {
+  input = histogram.parse(with_long_tail(words).first_bytes(cut)) catch _ { return }
+  :sized(marks, found) = estimate.from_histogram(input, 21) else return
+  expect find(input, marks, found, 21).has(:capped)
 }
