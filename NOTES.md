@@ -20,7 +20,8 @@
 - The spike's top may be at depth 1, 2 or 3, or in the first row if the histogram starts deeper and its tallest peak is at least four times as deep as that. Otherwise such a histogram has no spike, and is to be counted again.
 - A valley needs a fall and then a rise, each of over four standard deviations of counting noise. One odd row doesn't make one.
 - No size is given if the peak is too small to be the genome's: the spike has over five times the peaks' occurrences, or over half of them at depth 4 and deeper.
-- A histogram whose deepest words number more than 16 is taken to be capped. That row counts as tail at its stated depth, with a warning. If the cap comes before the tallest peak has fallen by half, no size is given.
+- A histogram whose deepest words number more than 16 is taken to be capped. That row counts as tail at its stated depth, with a warning. If the cap comes before the tallest peak that's shown has fallen by half, no size is given.
+- The cap warning is also given if the last depth and the one before it have more than 16 words together. From a last depth of 100, that reaches back by a fifth of its square root.
 - The high tail is everything deeper than 4.5 times the tallest peak's top.
 - Before the valley, errors are the words that the peaks don't explain. From there to the tallest peak, they're the fitted foot of the spike.
 - A fit has more repeats of one copy number than unique words only if that's clearly better, and then there's a warning. At half the best depth, such a fit has to be clearly better than the best one too, and is shown beside it and never in its place.

@@ -158,7 +158,7 @@ test "a peak that fits poorly at every depth is shown at all three" with scenari
 }
 
 test "very deep repeats get a warning, which depends on the word length" with scenarios {
-  input = outbred() + "8000 700000\n8001 1\n"
+  input = outbred() + "8000 700000\n9000 1\n"
   with_tool(() => {
     expect report_for(input, "-k 31").contains("their misreadings could make the tallest peak")
     expect not report_for(input).contains("Warning")

@@ -72,7 +72,8 @@ fn warn_of(warning: Warning, input: Histogram) -> Text {
   match warning {
     :capped => """
       the histogram seems capped at {input.last_row().depth.with_commas()}, so the size and the repeated
-      share may be too low. Count the words again with a higher cap.
+      share may be too low, and the differing bases too high. Check that the file is whole, or
+      count the words again with a higher cap.
       """
     :poor_fit => """
       the peaks fit poorly, so don't rely on these figures. The plant may not

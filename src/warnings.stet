@@ -6,6 +6,9 @@ import ./landmarks { Landmarks }
 // A twentieth of the words at the wrong depth.
 const poor_misfit = 500
 
+// A whole histogram trails off into a few scattered words.
+const max_trailing_words = 16
+
 // If at most 2% of bases are misread, a word is at least this many times as deep as any one
 // misreading of it.
 const min_misreading_ratio = 150
@@ -18,12 +21,14 @@ pub fn find(
   found: [Interpretation],
   word_length: Int,
 ) -> List<Warning> {
-  claim result.has(:capped) == (input.last_row().words > 16)
+  spec last = input.last_row().depth
+  claim result.has(:capped) == (input.words_between(last - max(last.isqrt() / 5, 1), last) > 16)
+  claim if input.last_row().words > 16 { result.has(:capped) }
   claim result.has(:poor_fit) == (not any one in found { one.misfit <= 500 })
   claim result.has(:duplicated) == (any one in found { one.makeup is :duplicated })
 
   var doubts = List<Warning>()
-  if landmarks.is_capped(input) { doubts.push(:capped) }
+  if ends_abruptly(input) { doubts.push(:capped) }
   if found.all(one => one.misfit > poor_misfit) { doubts.push(:poor_fit) }
   if found.any(one => one.makeup is :duplicated) { doubts.push(:duplicated) }
   if may_be_misread_repeats(input, marks, word_length) {
@@ -33,6 +38,13 @@ pub fn find(
   }
 
   doubts
+}
+
+// The last row alone can't tell, since its count may have been cut, or the tail may be thin. So
+// this pools a fifth of the narrowest standard deviation that a peak there can have.
+fn ends_abruptly(input: Histogram) -> Bool {
+  last = input.last_row().depth
+  input.words_between(last - max(last.isqrt() / 5, 1), last) > max_trailing_words
 }
 
 // A word has three misreadings for each of its bases. Those of a repeat with many identical copies

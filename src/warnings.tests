@@ -91,3 +91,9 @@ test "a histogram that's cut at any byte never gets a size without a warning" (
   :sized(marks, found) = estimate.from_histogram(input, 21) else return
   expect find(input, marks, found, 21).has(:capped)
 }
+
+test "over 16 words near the last depth are a cap, and 16 aren't" {
+  peak = "1 9000\n9 150\n10 200\n11 150\n"
+  expect warnings_for(peak + each("20 16\n21 1", "894 16\n900 1")).has(:capped)
+  expect not warnings_for(peak + each("20 15\n21 1", "19 16\n21 1", "893 16\n900 1")).has(:capped)
+}
