@@ -180,3 +180,9 @@ test "a contaminant that makes the tallest peak is warned of" with scenarios {
     expect report_for(input).contains("the tallest is a contaminant's")
   })
 }
+
+test "a chloroplast that's taken for the genome is warned of" with scenarios {
+  with_tool(() => {
+    expect report_for(samples.skim(0.5, 0.2)).contains("chloroplast")
+  })
+}

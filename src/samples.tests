@@ -32,6 +32,23 @@ pub fn duplicated(depth: F64, share: F64, differing: F64) -> Text {
   ])
 }
 
+// A plant of 500 million bases that's read too thinly to have a peak, and its chloroplast of
+// 130,000, which has a share of the occurrences.
+pub fn skim(depth: F64, chloroplast_share: F64) -> Text {
+  chloroplast_depth = 5e8 * depth * chloroplast_share / (1.0 - chloroplast_share) / 1.3e5
+  last = (2.0 * chloroplast_depth).to_int_clamped(100)
+  lines = List.filled_by(last, at => {
+    words = 5e8 * poisson(at + 1, depth) + 1.3e5 * poisson(at + 1, chloroplast_depth)
+    "{at + 1} {words.to_fixed(0)}\n"
+  })
+
+  lines.join("")
+}
+
+fn poisson(seen: Int, mean: F64) -> F64 {
+  (F64(seen) * mean.ln() - mean - F64(seen + 1).ln_gamma()).exp()
+}
+
 pub const word_length = 21
 const read_length = 50
 
