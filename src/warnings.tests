@@ -97,3 +97,16 @@ test "over 16 words near the last depth are a cap, and 16 aren't" {
   expect warnings_for(peak + each("20 16\n21 1", "894 16\n900 1")).has(:capped)
   expect not warnings_for(peak + each("20 15\n21 1", "19 16\n21 1", "893 16\n900 1")).has(:capped)
 }
+
+type Tenths = Int where 1 <= it <= 10
+
+test "a plant that's read at 1x or less never gets a size without a warning" (
+  depth: Tenths,
+  chloroplast: Percent,
+  drops_words_seen_once: Bool,
+) {
+  lines = samples.skim(F64(depth) / 10.0, F64(chloroplast) / 100.0).lines()
+  input = histogram.parse(lines[if drops_words_seen_once { 1 } else { 0 }..].join("\n"))
+  :sized(marks, found) = estimate.from_histogram(input, 21) else return
+  expect not find(input, marks, found, 21).is_empty()
+}
