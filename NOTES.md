@@ -30,4 +30,5 @@
 - There's a warning if every interpretation's misfit is above 5%.
 - There's a warning if misread repeats could make the tallest peak: the words at 150 times its depth or more, with three misreadings for each base, come to at least half of the words from the valley to 1.5 times its depth.
 - Failing that, there's a warning of a deeper peak if a doubling of the depth, from 2.5 times the tallest peak's or beyond, has nine tenths of the words of the doubling before it (leaving out the tallest peak's), a tenth of the tallest peak's words, and more occurrences than that peak.
+- There's a warning if every interpretation's size is under 50 million bases.
 - The depth is compared with the target as it's printed, to one decimal place.

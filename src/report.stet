@@ -91,6 +91,10 @@ fn warn_of(warning: Warning, input: Histogram) -> Text {
       a deeper peak holds more of the reads than the tallest, and was counted as repeats.
       If it's the plant's own and the tallest is a contaminant's, the size is several times too high.
       """
+    :too_small => """
+      this is too small for a flowering plant, so the peak may be the chloroplast's or a
+      contaminant's. If it is, the plant needs far more sequencing, whatever the next line says.
+      """
   }
 }
 

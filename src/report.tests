@@ -7,7 +7,7 @@ fn sample() -> Histogram { histogram.parse("1 1000\n10 500\n50 4") }
 
 fn made_up(depth: F64, misfit: Int = 100) -> Interpretation {
   Interpretation {
-    size: 5200.0 / depth,
+    size: 5.2e9 / depth,
     repeated_share: depth / 100.0,
     differing_bases: if depth < 40.0 { depth / 1000.0 } else { none },
     depth,
@@ -25,7 +25,7 @@ test "each of three interpretations has its own figures in its own column" {
     these interpretations. An inbred line points to the one whose copies differ least.
 
                                     Interpretation 1  Interpretation 2  Interpretation 3
-    Genome size (bases)                          520               260               130
+    Genome size (bases)                  520,000,000       260,000,000       130,000,000
     Repeated share                             10.0%             20.0%             40.0%
     Bases differing between copies             1.00%             2.00%  too many to tell
     Word depth                                 10.0x             20.0x             40.0x

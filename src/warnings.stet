@@ -9,11 +9,14 @@ const poor_misfit = 500
 // A whole histogram trails off into a few scattered words.
 const max_trailing_words = 16
 
+// The smallest genome that's known in a flowering plant has about 60 million bases.
+const min_plant_size = 5e7
+
 // If at most 2% of bases are misread, a word is at least this many times as deep as any one
 // misreading of it.
 const min_misreading_ratio = 150
 
-pub type Warning = capped | poor_fit | duplicated | misread_repeats | deeper_peak
+pub type Warning = capped | poor_fit | duplicated | misread_repeats | deeper_peak | too_small
 
 pub fn find(
   input: Histogram,
@@ -26,6 +29,7 @@ pub fn find(
   claim if input.last_row().words > 16 { result.has(:capped) }
   claim result.has(:poor_fit) == (not any one in found { one.misfit <= 500 })
   claim result.has(:duplicated) == (any one in found { one.makeup is :duplicated })
+  claim result.has(:too_small) == (every one in found { one.size < 5e7 })
 
   var doubts = List<Warning>()
   if ends_abruptly(input) { doubts.push(:capped) }
@@ -37,6 +41,7 @@ pub fn find(
     doubts.push(:deeper_peak)
   }
 
+  if found.all(one => one.size < min_plant_size) { doubts.push(:too_small) }
   doubts
 }
 

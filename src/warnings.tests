@@ -11,19 +11,19 @@ test "a peak that's made of misread repeats is warned of" {
   set_time_limit(120s)
   families = List.filled(3, each(230, 220))
   plant = samples.crop(families, decay: 0.0, differing_bases: 0.003, error_rate: 0.004)
-  expect warnings_for(plant.sequence().histogram) == [:misread_repeats]
+  expect warnings_for(plant.sequence().histogram) == [:misread_repeats, :too_small]
 }
 
 test "so is one beside which the genome's own peak passes for duplicated words" {
   set_time_limit(120s)
   plant = samples.crop(List.filled(7, 100), decay: 0.0, differing_bases: 0.0, error_rate: 0.005)
-  expect warnings_for(plant.sequence().histogram) == [:duplicated, :misread_repeats]
+  expect warnings_for(plant.sequence().histogram) == [:duplicated, :misread_repeats, :too_small]
 }
 
-test "a crop whose repeats have decayed gets no warning" {
+test "a crop whose repeats have decayed is warned only of its toy size" {
   set_time_limit(120s)
   plant = samples.crop([300, 400], decay: 0.03, differing_bases: 0.01)
-  expect warnings_for(plant.sequence().histogram).is_empty()
+  expect warnings_for(plant.sequence().histogram) == [:too_small]
 }
 
 test "the misreadings of words 150 times as deep have to come to half of the summit's words" {
@@ -105,6 +105,7 @@ test "a plant that's read at 1x or less never gets a size without a warning" (
   chloroplast: Percent,
   drops_words_seen_once: Bool,
 ) {
+  set_time_limit(120s)
   lines = samples.skim(F64(depth) / 10.0, F64(chloroplast) / 100.0).lines()
   input = histogram.parse(lines[if drops_words_seen_once { 1 } else { 0 }..].join("\n"))
   :sized(marks, found) = estimate.from_histogram(input, 21) else return
