@@ -6,6 +6,9 @@
 - **Should a histogram with no error spike get a size?** It has no valley after a spike, so we give none.
 - **Are polyploids wanted?** The spec speaks of two chromosome copies, so the model is diploid. A polyploid gets a warning only if it fits poorly, or as a mostly duplicated diploid.
 - **Should misread repeats be modeled?** A plant that's mostly identical copies of a repeat can break rule 5, as README.md describes. We warn of the worst case and still give the size, since a plant whose size is right can get the same warning.
+- **Should there be an `--inbred` option?** An inbred line that's over two thirds duplicated gets half its size and twice its depth, with no warning, which breaks rules 3 and 5. No histogram can tell it from an ordinary outbred plant. The alternatives are to let the user say which it is, or to give every outbred plant a second column.
+- **Should a doubtful peak get no size?** When the tallest peak may be a contaminant's or the chloroplast's, we warn, and still give the size, the advice and exit code 0. Refusing would also refuse heavily duplicated plants and small algae.
+- **Should a file that seems cut short be refused, under rule 6?** It looks like one that its counter capped, so we warn and use it. We could refuse a file with no final newline, but that would refuse whole ones too.
 
 ## Rules that must always hold
 1. The word occurrences given to errors, fitted peaks and the high tail add up exactly to my input's total.

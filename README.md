@@ -53,10 +53,18 @@ These were seen on simulated data. It hasn't been tried on real reads.
   for the genome's words, so the errors come out too low. If they form the tallest peak, the size is
   several times too high, and there's a warning. Short of that there may be none: the size can be 20%
   too high, or double if the chromosome copies differ by 2%. The repeated share can be several points
-  too low, and the differing bases double.
-- **An inbred line with more duplicated words than unique ones** is taken for an outbred plant of
-  half the size, with no second column.
-- **A word depth under 25 with wide peaks** can give a size up to 15% too high.
+  too low, and the differing bases double. Rarely there's no size, and more sequencing is asked for.
+- **An inbred line with more duplicated words than unique ones** has the very histogram of an outbred
+  plant of half the size, and is taken for one, with no second column or warning. Its depth comes out
+  double, so it may be told that it needs no more sequencing when it does. From about 0.1% of bases
+  differing between its copies, its true size is shown.
+- **A contaminant** at half the plant's depth or more adds to the size, and can double the differing
+  bases, with no warning. One at a quarter of that depth or less can make the tallest peak. Then the
+  size is several times too high, and there's a warning, which a heavily duplicated plant can get too.
+- **A histogram that's capped or cut short** gives a size that's too low. There's a warning, unless
+  it ends where the words are already few and scattered.
+- **A word depth under 25 with wide peaks** can give a size up to 15% too high. Under 15, a heavily
+  duplicated plant's can be 50% too high.
 
 ## What's proved
 Each of these holds for every run that finishes.
@@ -73,13 +81,16 @@ Each of these holds for every run that finishes.
   are only tested.
 - **Interpretations.** Fits are tried near the best one's depth, half of it and twice it. Each that's
   about as good as the best of the three becomes an interpretation, with its own depth and misfit. No
-  other does, and there's always at least one. That a fit stays near the depth it was asked for, that
-  it's the best there, and its misfit are only tested.
+  other does, and there's always at least one. The exception is a mostly duplicated genome at half
+  the depth, which can be shown but never rules out another fit. That a fit stays near the depth it
+  was asked for, that it's the best there, when a duplicated one is chosen, and its misfit are only
+  tested.
 - **Advice.** It's "not needed" exactly when there's a size and every interpretation reaches the
   target, and "it depends" exactly when only some do. How many more reads it takes is only tested.
-- **Warnings.** A size gets the poor-fit warning exactly when every interpretation's misfit is above
-  5%, and the cap warning exactly when the deepest row has more than 16 words. The warning of misread
-  repeats is only tested.
+- **Warnings.** A size is warned of as a poor fit exactly when every interpretation's misfit is above
+  5%, as capped exactly when over 16 words are at or just before the last depth, as duplicated exactly
+  when an interpretation was fitted that way, and as too small exactly when every one is under 50
+  million bases. The warnings of misread repeats and of a deeper peak are only tested.
 - **Output.** Apart from its help, the command writes to standard output only once, after the whole
   input is accepted, and what it writes is the report on that input with your options.
 
@@ -90,6 +101,7 @@ shows them all, with each figure in its own column, is only tested.
 Besides the parts named above: the exit codes, and the accuracy of the figures. On simulated reads of
 twelve made-up plants, one of the interpretations has the size and depth within 3%, the repeated share
 within 3 points and the differing bases within 0.2 points. Seven of those plants are over 60% repeats,
-with up to 700 copies.
+with up to 700 copies. Generated histograms with sharp peaks cover plants that are up to 95%
+duplicated, contaminated or thinly read, and files that lack their first or last rows.
 
 Indexes, integer overflow and the bounds of the fit's parameters are checked at run time.
