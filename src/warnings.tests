@@ -54,6 +54,13 @@ test "a contaminated sample gets the plant's depth, or a warning" (
     or not find(input, marks, found, 21).is_empty()
 }
 
+// The plant's peaks are at 20 and 40, and it gets twice its size.
+test "a small contaminant that passes for the one-copy peak is warned of" {
+  differing = each(0.33, 0.4, 0.48)
+  input = samples.ideal(10.0, [4e6, 2e8 * differing, 0.0, 1e8 * (1.0 - differing)])
+  expect warnings_for(input) == [:duplicated]
+}
+
 test "a deeper peak needs a tenth of the tallest's words, and more occurrences" {
   peak = "1 9000\n9 150\n10 200\n11 150\n1000 1\n"
   expect warnings_for(peak + each("200 50", "50 101")).has(:deeper_peak)
