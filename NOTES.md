@@ -7,7 +7,7 @@
 - **Are polyploids wanted?** The spec speaks of two chromosome copies, so the model is diploid. A polyploid gets a warning only if it fits poorly, or as a mostly duplicated diploid.
 - **Should misread repeats be modeled?** A plant that's mostly identical copies of a repeat can break rule 5, as README.md describes. We warn of the worst case and still give the size, since a plant whose size is right can get the same warning.
 - **Should there be an `--inbred` option?** An inbred line that's over two thirds duplicated gets half its size and twice its depth, with no warning, which breaks rules 3 and 5. No histogram can tell it from an ordinary outbred plant. The alternatives are to let the user say which it is, or to give every outbred plant a second column.
-- **Should a doubtful peak get no size?** When the tallest peak may be a contaminant's or the chloroplast's, we warn, and still give the size, the advice and exit code 0. Refusing would also refuse heavily duplicated plants and small algae.
+- **Should a doubtful peak get no size?** When the tallest peak may be a contaminant's or the chloroplast's, we warn, and still give the size, the advice and exit code 0. Refusing would also refuse heavily duplicated plants and small algae. A contaminant can also double the size of a plant whose copies differ by over 3%, with no warning, since that histogram is an ordinary plant's too.
 - **Should a file that seems cut short be refused, under rule 6?** It looks like one that its counter capped, so we warn and use it. We could refuse a file with no final newline, but that would refuse whole ones too.
 
 ## Rules that must always hold
@@ -28,6 +28,7 @@
 - The high tail is everything deeper than 4.5 times the tallest peak's top.
 - Before the valley, errors are the words that the peaks don't explain. From there to the tallest peak, they're the fitted foot of the spike.
 - A fit has more repeats of one copy number than unique words only if that's clearly better, and then there's a warning. At half the best depth, such a fit has to be clearly better than the best one too, and is shown beside it and never in its place.
+- The same warning is given if every interpretation has more bases in two places than in one.
 - Twice the best depth is tried as well as half, so a poor fit can have three interpretations. They're in order of depth, lowest first, and not of merit.
 - The differing bases are "too many to tell" if the copies share under 1% of their words.
 - There's a warning if every interpretation's misfit is above 5%.

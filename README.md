@@ -52,15 +52,16 @@ These were seen on simulated data. It hasn't been tried on real reads.
 - **Repeats with a hundred or more nearly identical copies.** The same misreadings recur, and pass
   for the genome's words, so the errors come out too low. If they form the tallest peak, the size is
   several times too high, and there's a warning. Short of that there may be none: the size can be 20%
-  too high, or double if the chromosome copies differ by 2%. The repeated share can be several points
-  too low, and the differing bases double. Rarely there's no size, and more sequencing is asked for.
+  too high, the repeated share several points too low, and the differing bases double. They can also
+  act as a contaminant does, below. Rarely there's no size, and more sequencing is asked for.
 - **An inbred line with more duplicated words than unique ones** has the very histogram of an outbred
   plant of half the size, and is taken for one, with no second column or warning. Its depth comes out
   double, so it may be told that it needs no more sequencing when it does. From about 0.1% of bases
   differing between its copies, its true size is shown.
 - **A contaminant** at half the plant's depth or more adds to the size, and can double the differing
-  bases, with no warning. One at a quarter of that depth or less can make the tallest peak. Then the
-  size is several times too high, and there's a warning, which a heavily duplicated plant can get too.
+  bases, with no warning. One at a quarter of that depth or less can pass for the plant's first
+  peak, and make the size two or more times too high. Then there's a warning, which a heavily
+  duplicated plant gets too. There may be none if the chromosome copies differ by over 3%.
 - **A histogram that's capped or cut short** gives a size that's too low. There's a warning, unless
   it ends where the words are already few and scattered.
 - **A word depth under 25 with wide peaks** can give a size up to 15% too high. Under 15, a heavily
@@ -89,8 +90,9 @@ Each of these holds for every run that finishes.
   target, and "it depends" exactly when only some do. How many more reads it takes is only tested.
 - **Warnings.** A size is warned of as a poor fit exactly when every interpretation's misfit is above
   5%, as capped exactly when over 16 words are at or just before the last depth, as duplicated exactly
-  when an interpretation was fitted that way, and as too small exactly when every one is under 50
-  million bases. The warnings of misread repeats and of a deeper peak are only tested.
+  when an interpretation was fitted that way or all are marked as mostly in pairs, and as too small
+  exactly when every one is under 50 million bases. That marking, and the warnings of misread repeats
+  and of a deeper peak, are only tested.
 - **Output.** Apart from its help, the command writes to standard output only once, after the whole
   input is accepted, and what it writes is the report on that input with your options.
 

@@ -14,6 +14,7 @@ pub data Interpretation {
   differing_bases: F64?,  // As a share. It's none if the copies differ too much to measure.
   depth: F64,             // How often a word that's once on each chromosome copy was seen.
   makeup: Makeup,
+  is_mostly_paired: Bool,  // More of its bases are in two places than in one.
   misfit: Misfit,
   ledger: Ledger,
 }
@@ -69,6 +70,7 @@ fn interpret(input: Histogram, marks: Landmarks, fitted: Fit, word_length: Int) 
     // Rounded as it's printed, so that a depth shown as 30.0 never misses a target of 30.
     depth: depth.round_to(1),
     makeup: fitted.makeup,
+    is_mostly_paired: fitted.curve.genome.is_mostly_paired(),
     misfit: fitted.misfit,
     ledger: parts,
   }

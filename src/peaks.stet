@@ -42,6 +42,8 @@ pub fn Genome.peak_sizes(self) -> List<F64> {
   sizes
 }
 
+pub fn Genome.is_mostly_paired(self) -> Bool { 2.0 * @families_of(2) > @unique_length }
+
 fn Genome.families_of(self, places: Int) -> F64 {
   @unique_length * if places == 1 { 1.0 } else { @family_ratios[min(places - 2, 3)] }
 }

@@ -12,6 +12,7 @@ fn made_up(depth: F64, misfit: Int = 100) -> Interpretation {
     differing_bases: if depth < 40.0 { depth / 1000.0 } else { none },
     depth,
     makeup: :ordinary,
+    is_mostly_paired: false,
     misfit,
     ledger: ledger.divide(sample(), 45, row => if row.depth == 1 { 1000.0 - depth } else { 0.0 }),
   }

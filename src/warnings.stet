@@ -28,13 +28,15 @@ pub fn find(
   claim result.has(:capped) == (input.words_between(last - max(last.isqrt() / 5, 1), last) > 16)
   claim if input.last_row().words > 16 { result.has(:capped) }
   claim result.has(:poor_fit) == (not any one in found { one.misfit <= 500 })
-  claim result.has(:duplicated) == (any one in found { one.makeup is :duplicated })
+  claim result.has(:duplicated)
+    == ((any one in found { one.makeup is :duplicated })
+      or every one in found { one.is_mostly_paired })
   claim result.has(:too_small) == (every one in found { one.size < 5e7 })
 
   var doubts = List<Warning>()
   if ends_abruptly(input) { doubts.push(:capped) }
   if found.all(one => one.misfit > poor_misfit) { doubts.push(:poor_fit) }
-  if found.any(one => one.makeup is :duplicated) { doubts.push(:duplicated) }
+  if seems_duplicated(found) { doubts.push(:duplicated) }
   if may_be_misread_repeats(input, marks, word_length) {
     doubts.push(:misread_repeats)
   } else if has_deeper_peak(input, marks) {
@@ -50,6 +52,12 @@ pub fn find(
 fn ends_abruptly(input: Histogram) -> Bool {
   last = input.last_row().depth
   input.words_between(last - max(last.isqrt() / 5, 1), last) > max_trailing_words
+}
+
+// An outbred plant looks mostly paired at half its depth. That's no cause for doubt while its true
+// depth is shown too, but a small stray peak is enough to rule that out.
+fn seems_duplicated(found: [Interpretation]) -> Bool {
+  found.any(one => one.makeup is :duplicated) or found.all(one => one.is_mostly_paired)
 }
 
 // A word has three misreadings for each of its bases. Those of a repeat with many identical copies

@@ -61,6 +61,10 @@ test "a small contaminant that passes for the one-copy peak is warned of" {
   expect warnings_for(input) == [:duplicated]
 }
 
+test "the same plant without a contaminant gets no warning" {
+  expect warnings_for(samples.ideal(20.0, [8e7, 6e7])).is_empty()
+}
+
 test "a deeper peak needs a tenth of the tallest's words, and more occurrences" {
   peak = "1 9000\n9 150\n10 200\n11 150\n1000 1\n"
   expect warnings_for(peak + each("200 50", "50 101")).has(:deeper_peak)
