@@ -1,24 +1,22 @@
 # Notes
 
 ## Open questions about the spec
-- **How much sequencing is enough?** We take a word depth of 30, or 15 for each chromosome copy. `--target-depth` changes it.
-- **What is "about as well"?** We take a misfit of at most 1.25 times the best one, plus one percentage point.
-- **Should a histogram with no error spike get a size?** It has no valley after a spike, so we give none.
-- **Are polyploids wanted?** The spec speaks of two chromosome copies, so the model is diploid. A polyploid gets a warning only if it fits poorly, or as a mostly duplicated diploid.
-- **Should misread repeats be modeled?** A plant that's mostly identical copies of a repeat can break rule 5, as README.md describes. We warn of the worst case and still give the size, since a plant whose size is right can get the same warning.
-- **Should there be an `--inbred` option?** An inbred line that's over two thirds duplicated gets half its size and twice its depth, with no warning, which breaks rules 3 and 5. No histogram can tell it from an ordinary outbred plant. The alternatives are to let the user say which it is, or to give every outbred plant a second column.
-- **Should a doubtful peak get no size?** When the tallest peak may be a contaminant's or the chloroplast's, we warn, and still give the size, the advice and exit code 0. Refusing would also refuse heavily duplicated plants and small algae. A contaminant can also double the size of a plant whose copies differ by over 3%, with no warning, since that histogram is an ordinary plant's too.
-- **Should a file that seems cut short be refused, under rule 6?** It looks like one that its counter capped, so we warn and use it. We could refuse a file with no final newline, but that would refuse whole ones too.
+- **Does one small column of several count as "a size too small for a plant"?** We take those words to mean the warning, which needs every column to be under 50 million bases. So columns of 70 and 35 million can still get "not needed", as the contaminant in README.md's limits does. Counting any one column would also take that advice from every inbred plant under 100 million bases that's run without `--inbred`.
 
 ## Rules that must always hold
 1. The word occurrences given to errors, fitted peaks and the high tail add up exactly to my input's total.
 2. If there's no valley after the error spike, I'm given no size.
-3. If half the depth fits about as well, I'm shown both interpretations.
+3. If half the depth fits about as well, I'm shown both interpretations. One that needs a mostly duplicated genome has to fit clearly better, since it can match any histogram.
 4. I'm never told that I've sequenced enough while an interpretation that I'm shown falls short.
-5. The size, repeated share, difference between the copies and depth are close to my plant's real ones.
-6. A damaged histogram is refused, with the line at fault if there is one, and is never partly used.
+5. Outside the cases that README.md lists under "Where the figures can be wrong", one interpretation's size, repeated share, difference between the copies and depth are close to my diploid plant's real ones.
+6. A histogram with a damaged line, no words or too large a total is refused, with the line at fault if there is one, and is never partly used. One that only seems cut short is used, with a warning.
+7. If I say that my plant is inbred, I'm never shown copies that differ by more than 0.1%.
+8. When a warning says that the peak may not be my plant's (a size too small, a deeper peak or misread repeats), I'm never given an amount of reads to buy.
+9. I'm never told "not needed" when every size that I'm shown is too small for a plant.
 
 ## Other rules
+- "About as well" is a misfit of at most 1.25 times the best one, plus one percentage point. A fit is "clearly better" than one that doesn't do about as well.
+- With `--inbred`, the first peak holds the words that are in one place, even if a later one is taller. A few differing words at half its depth aren't taken for it.
 - Rows may come in any order. A missing depth has no words, depth 0 is ignored, and a repeated depth or a total above 2^63 - 1 is refused.
 - The spike's top may be at depth 1, 2 or 3, or in the first row if the histogram starts deeper and its tallest peak is at least four times as deep as that. Otherwise such a histogram has no spike, and is to be counted again.
 - A valley needs a fall and then a rise, each of over four standard deviations of counting noise. One odd row doesn't make one.

@@ -62,6 +62,10 @@ These were seen on simulated data. It hasn't been tried on real reads.
   bases, with no warning. One at a quarter of that depth or less can pass for the plant's first
   peak, and make the size two or more times too high. Then there's a warning, which a heavily
   duplicated plant gets too. There may be none if the chromosome copies differ by over 3%.
+- **A plant that's 60% or more repeats, with 15% to 25% of the reads from a shallower contaminant,**
+  got 2 to 7 times its size with no warning, though its copies differed by only 1% or 2%.
+- **A plant read at 1.5x, with a contaminant of 70 million bases at 40x,** got figures for the
+  contaminant, and "not needed", with no warning.
 - **A histogram that's capped or cut short** gives a size that's too low. There's a warning, unless
   it ends where the words are already few and scattered.
 - **A word depth under 25 with wide peaks** can give a size up to 15% too high. Under 15, a heavily
