@@ -186,3 +186,101 @@ test "a chloroplast that's taken for the genome is warned of" with scenarios {
     expect report_for(samples.skim(0.5, 0.2)).contains("chloroplast")
   })
 }
+
+// A plant that's read at 0.5x.
+const chloroplast: Str = embed "cases/chloroplast.histo"
+
+test "a chloroplast's depth isn't said to be enough" with scenarios {
+  stdout = """
+    Halving the depth fits about as well or better, and the histogram can't choose between
+    these interpretations. An inbred line points to the one whose copies differ least.
+
+                                    Interpretation 1  Interpretation 2
+    Genome size (bases)                      129,991            64,995
+    Repeated share                              0.0%              0.0%
+    Bases differing between copies             0.00%  too many to tell
+    Word depth                                480.0x            960.0x
+      per chromosome copy                     240.0x            480.0x
+    Misfit                                     0.01%             0.01%
+
+    Word occurrences                     312,395,691       312,395,691
+      errors (valley at 10)              249,999,994       249,999,994
+      fitted peaks                        62,395,697        62,395,697
+      high tail (above 2155)                       0                 0
+
+    Warning: this is too small for a flowering plant, so the peak may be the chloroplast's or a
+    contaminant's. If it is, the plant needs far more sequencing.
+
+    More sequencing: unknown. The peak may not be the plant's own, so check the sample first.
+
+    """
+
+  with_tool(() => {
+    expect run_command("", input: chloroplast) == CommandResult { stdout }
+  })
+}
+
+// A plant that's read at 60x, and a contaminant at 10x.
+const contaminated: Str = embed "cases/contaminated.histo"
+
+test "a contaminant's depth isn't used to ask for more reads" with scenarios {
+  stdout = """
+    Halving the depth fits about as well or better, and the histogram can't choose between
+    these interpretations. An inbred line points to the one whose copies differ least.
+
+                                    Interpretation 1  Interpretation 2
+    Genome size (bases)                3,245,961,048     1,629,759,501
+    Repeated share                             92.3%             99.9%
+    Bases differing between copies             0.00%             0.79%
+    Word depth                                 10.0x             19.9x
+      per chromosome copy                       5.0x              9.9x
+    Misfit                                     0.29%             0.88%
+
+    Word occurrences                  34,969,136,183    34,969,136,183
+      errors (valley at 4)             2,470,493,427     2,470,177,028
+      fitted peaks                     2,575,088,233     2,575,404,632
+      high tail (above 40)            29,923,554,523    29,923,554,523
+
+    Warning: a deeper peak holds more of the reads than the tallest, and was counted as repeats.
+    If it's the plant's own and the tallest is a contaminant's, the size is several times too high.
+
+    More sequencing: unknown. The peak may not be the plant's own, so check the sample first.
+
+    """
+
+  with_tool(() => {
+    expect run_command("", input: contaminated) == CommandResult { stdout }
+  })
+}
+
+test "with misread repeats, the depth can be enough but isn't said to fall short" with scenarios {
+  (target, verdict) = each(
+    (40, "not needed. The reads reach the target word depth of 40x"),
+    (41, "unknown. The peak may not be the plant's own, so check the sample first"),
+  )
+
+  stdout = """
+    Genome size (bases)                400,027,160
+    Repeated share                           75.0%
+    Bases differing between copies           1.06%
+    Word depth                               40.0x
+      per chromosome copy                    20.0x
+    Misfit                                   0.08%
+
+    Word occurrences                16,444,453,487
+      errors (valley at 6)             444,488,043
+      fitted peaks                   3,999,956,444
+      high tail (above 175)         12,000,009,000
+
+    Warning: some repeats are so deep that their misreadings could make the tallest peak.
+    If they do, the size is several times too high and the depth too low. Look for a deeper peak.
+
+    More sequencing: {verdict}.
+
+    """
+
+  input = outbred() + "8000 1500000\n9000 1\n"
+  with_tool(() => {
+    expect run_command("--target-depth {target}", input: input) == CommandResult { stdout }
+  })
+}
