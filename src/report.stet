@@ -7,6 +7,20 @@ import ./landmarks { Landmarks, NoPeak }
 import ./warnings { Warning }
 
 pub fn write(input: Histogram, outcome: Estimate, word_length: Int, target_depth: Int) -> Text {
+  // A size that's too small for a plant never comes with "not needed".
+  claim before describe(advised, _) {
+    if outcome is :sized(_, found) and every one in found { one.size < 5e7 } {
+      advised is not :enough
+    }
+  }
+
+  // A peak that may not be the plant's never comes with an amount of reads to buy.
+  claim if warn_of(warning: :too_small) called
+      or warn_of(warning: :deeper_peak) called
+      or warn_of(warning: :misread_repeats) called {
+    extra_reads never called
+  }
+
   paragraphs = match outcome {
     :no_size(reason) => without_size(input, reason)
     :sized(marks, found) => with_size(input, marks, found, word_length)

@@ -65,3 +65,28 @@ test "\"not needed\" is never printed with a depth that falls short" (depths: De
   expect depths.all(tenths => shown.contains(" {tenths / 10}.{tenths % 10}x"))
   expect shown.contains("not needed") == depths.all(tenths => tenths >= 300)
 }
+
+type Millions = Int where 1 <= it <= 100
+data Column { millions: Millions, depth: Tenths, fits_poorly: Bool, is_mostly_paired: Bool }
+type Columns = List<Column> where 1 <= it.size <= 3
+
+test "the last line is firm only as far as the warnings above it allow" (columns: Columns) {
+  found = columns.map(column => Interpretation {
+    ..made_up(F64(column.depth) / 10.0, if column.fits_poorly { 900 } else { 100 }),
+    size: 1e6 * F64(column.millions),
+    is_mostly_paired: column.is_mostly_paired,
+  })
+
+  // These rows add no warning, or that of a cap, a deeper peak or misread repeats.
+  for rows in ["50 4", "50 17", "200 50\n1000 1", "1500 4"] {
+    shown = write(histogram.parse("1 1000\n10 500\n{rows}"), :sized(marks, found), 21, 30)
+    is_too_small = shown.contains("too small for a flowering plant")
+    is_doubted = is_too_small or shown.contains("a deeper peak")
+    expect is_doubted == (is_too_small or not rows.starts_with("50 "))
+
+    is_enough = not is_too_small and columns.all(column => column.depth >= 300)
+    expect shown.contains("not needed") == is_enough
+    expect shown.contains("% more reads") == (not is_enough and not is_doubted)
+    expect shown.ends_with("check the sample first.\n") == (not is_enough and is_doubted)
+  }
+}
