@@ -43,6 +43,10 @@ output was lost.
 - **Misfit** is the share of the words from the valley to the tail that the fit puts at a wrong depth.
 - **Two columns** mean that halving the depth fits about as well. That's usual for an inbred line,
   which looks just like a plant of half the size whose copies differ greatly.
+- **More sequencing** is "unknown" when the peak may not be the plant's own. That's always so with the
+  warning of a size too small for a plant. With the warning of a deeper peak or of misread repeats,
+  the true depth can only be higher, so it's "not needed" if the depth shown is enough, and otherwise
+  "unknown". Other warnings don't affect it.
 
 Chloroplast and mitochondrial words can't be told from repeats, so they add to the size unless you
 remove their reads first.
@@ -90,8 +94,12 @@ Each of these holds for every run that finishes.
   the depth, which can be shown but never rules out another fit. That a fit stays near the depth it
   was asked for, that it's the best there, when a duplicated one is chosen, and its misfit are only
   tested.
-- **Advice.** It's "not needed" exactly when there's a size and every interpretation reaches the
-  target, and "it depends" exactly when only some do. How many more reads it takes is only tested.
+- **Advice.** It's "not needed" exactly when there's a size, no warning that it's too small, and every
+  interpretation reaches the target. So it never is when every size is under 50 million bases.
+  Otherwise, it's to check the sample exactly when there's that warning, or one of a deeper peak or of
+  misread repeats, and a report with any of the three never has an amount of reads to buy. Without
+  them, it's "it depends" exactly when only some interpretations reach the target. How many more reads
+  it takes is only tested.
 - **Warnings.** A size is warned of as a poor fit exactly when every interpretation's misfit is above
   5%, as capped exactly when over 16 words are at or just before the last depth, as duplicated exactly
   when an interpretation was fitted that way or all are marked as mostly in pairs, and as too small

@@ -1,5 +1,6 @@
 // Decides whether more sequencing is needed.
 import ./estimate { Estimate }
+import ./warnings { Warning }
 
 // A factor says how many times the present reads would reach the target at the lowest depth.
 pub type Advice =
@@ -7,21 +8,34 @@ pub type Advice =
   | more(factor: F64)
   | depends(factor: F64)  // Some of the interpretations reach the target.
   | more_to_find_peak
-  | unknown  // The fault is in the histogram, and may not be in the reads.
+  | check_sample  // The peak may not be the plant's own.
+  | unknown       // The fault is in the histogram, and may not be in the reads.
 
-pub fn advise(outcome: Estimate, target_depth: F64) -> Advice {
+pub fn advise(outcome: Estimate, doubts: [Warning], target_depth: F64) -> Advice {
+  spec is_too_small = doubts.has(:too_small)
+  spec is_doubted = is_too_small or doubts.has(:deeper_peak) or doubts.has(:misread_repeats)
   claim (result is :enough)
     == (outcome is :sized(_, all)
       and not all.is_empty()
+      and not is_too_small
       and every one in all { one.depth >= target_depth })
   claim (result is :depends(_))
-    == (outcome is :sized(_, all) and 0 < all.count(one => one.depth >= target_depth) < all.size)
+    == (outcome is :sized(_, all)
+      and not is_doubted
+      and 0 < all.count(one => one.depth >= target_depth) < all.size)
+  claim (result is :check_sample)
+    == (outcome is :sized(_, _) and is_doubted and result is not :enough)
 
   match outcome {
     :no_size(:no_valley | :minor_peak) => :more_to_find_peak
     :no_size(:no_spike | :cut_off) => :unknown
     :sized(_, found) => {
+      if doubts.has(:too_small) { return :check_sample }
       if found.all(one => one.depth >= target_depth) { return :enough }
+
+      // With these, the true depth can only be higher. So it can be enough, but not fall short.
+      if doubts.has(:deeper_peak) or doubts.has(:misread_repeats) { return :check_sample }
+
       shallowest = found.min_by(one => one.depth) else panic("one of them falls short")
       factor = target_depth / shallowest.depth
       if found.any(one => one.depth >= target_depth) { :depends(factor) } else { :more(factor) }

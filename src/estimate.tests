@@ -142,7 +142,7 @@ test "wherever a histogram starts, it gets the right size or is to be counted ag
   if outcome is :sized(_, found) {
     expect found.any(one => is_within(0.01, one.size, 1e8))
   } else {
-    expect first > 3 and advice.advise(outcome, 30.0) is :unknown
+    expect first > 3 and advice.advise(outcome, [], 30.0) is :unknown
   }
 }
 

@@ -21,12 +21,17 @@ pub fn write(input: Histogram, outcome: Estimate, word_length: Int, target_depth
     extra_reads never called
   }
 
-  paragraphs = match outcome {
-    :no_size(reason) => without_size(input, reason)
-    :sized(marks, found) => with_size(input, marks, found, word_length)
+  doubts: List<Warning> = match outcome {
+    :no_size(_) => []
+    :sized(marks, found) => warnings.find(input, marks, found, word_length)
   }
 
-  verdict = describe(advice.advise(outcome, F64(target_depth)), target_depth)
+  paragraphs = match outcome {
+    :no_size(reason) => without_size(input, reason)
+    :sized(marks, found) => with_size(input, marks, found, doubts)
+  }
+
+  verdict = describe(advice.advise(outcome, doubts, F64(target_depth)), target_depth)
   paragraphs.join("\n\n") + "\n\nMore sequencing: {verdict}.\n"
 }
 
@@ -40,6 +45,7 @@ fn describe(verdict: Advice, target_depth: Int) -> Text {
       {extra_reads(factor)} to reach {target}
       """
     :more_to_find_peak => "needed, to bring the genome's peak clear of the errors"
+    :check_sample => "unknown. The peak may not be the plant's own, so check the sample first"
     :unknown => "unknown. Count the words again, and keep the whole histogram"
   }
 }
@@ -64,7 +70,7 @@ fn with_size(
   input: Histogram,
   marks: Landmarks,
   found: [Interpretation],
-  word_length: Int,
+  doubts: [Warning],
 ) -> List<Text> {
   var paragraphs = List<Text>()
   if found.size > 1 {
@@ -75,7 +81,11 @@ fn with_size(
   }
 
   paragraphs.push(figures(marks, found))
-  for warning in warnings.find(input, marks, found, word_length) {
+  for warning in doubts {
+    invariant every shown: Warning {
+      if warn_of(warning: shown) called { doubts.has(shown) }
+    }
+
     paragraphs.push("Warning: {warn_of(warning, input)}")
   }
 
@@ -107,7 +117,7 @@ fn warn_of(warning: Warning, input: Histogram) -> Text {
       """
     :too_small => """
       this is too small for a flowering plant, so the peak may be the chloroplast's or a
-      contaminant's. If it is, the plant needs far more sequencing, whatever the next line says.
+      contaminant's. If it is, the plant needs far more sequencing.
       """
   }
 }
