@@ -8,6 +8,9 @@ import ./ledger { Ledger }
 // Below this share of words in common, the two-copy peak is too small to measure.
 const min_shared_words = 0.01
 
+// The share of bases in which an inbred line's copies may differ.
+const max_inbred_differing = 0.001
+
 pub data Interpretation {
   size: F64,  // Bases in one set of chromosomes.
   repeated_share: F64,
@@ -32,7 +35,7 @@ spec fn describes(one: Interpretation, fitted: Fit) -> Bool {
     and identical(one.depth, (2.0 * fitted.curve.peaks.copy_depth).round_to(1))
 }
 
-pub fn from_histogram(input: Histogram, word_length: Int) -> Estimate {
+pub fn from_histogram(input: Histogram, word_length: Int, is_inbred: Bool = false) -> Estimate {
   claim if result is :sized(found, _) { landmarks.is_valley(input, found) }
   claim (result is :sized(_, _)) == (landmarks.find(input) succeeds)
   claim if result is :sized(marks, found) {
@@ -48,14 +51,33 @@ pub fn from_histogram(input: Histogram, word_length: Int) -> Estimate {
 
   // Each plausible fit has an interpretation, and no other fit has one.
   claim if result is :sized(marks, found) {
-    tried = depths.candidates(Window(input, marks), marks.summit)
+    allowed = max_differing_words(word_length, is_inbred)
+    tried = depths.candidates(Window(input, marks, allowed), marks.summit)
     plausible = tried.filter(fitted => depths.is_plausible(fitted, tried))
     found.size == plausible.size and every at, one in found { describes(one, plausible[at]) }
   }
 
+  // An inbred line's copies never differ by more than 0.1%, apart from a float's rounding.
+  claim if is_inbred and result is :sized(_, found) {
+    every one in found { one.differing_bases is some(share) and share <= 0.001000001 }
+  }
+
   marks = landmarks.find(input) catch reason { return :no_size(reason) }
-  fits = depths.keep_plausible(depths.candidates(Window(input, marks), marks.summit))
-  :sized(marks, fits.map(fitted => interpret(input, marks, fitted, word_length)))
+  window = Window(input, marks, max_differing_words(word_length, is_inbred))
+  fits = depths.keep_plausible(depths.candidates(window, marks.summit))
+  found = fits.map(fitted => interpret(input, marks, fitted, word_length))
+  if is_inbred and not found.all(one => one.could_be_inbred()) { panic("a fit left its bounds") }
+  :sized(marks, found)
+}
+
+// However long the words are, an inbred line's copies share enough of them to be measured.
+fn max_differing_words(word_length: Int, is_inbred: Bool) -> F64 {
+  if not is_inbred { return 1.0 }
+  1.0 - max((1.0 - max_inbred_differing).pow(F64(word_length)), min_shared_words)
+}
+
+fn Interpretation.could_be_inbred(self) -> Bool {
+  @differing_bases is some(share) and share <= max_inbred_differing + 1e-12
 }
 
 fn interpret(input: Histogram, marks: Landmarks, fitted: Fit, word_length: Int) -> Interpretation {

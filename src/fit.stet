@@ -37,9 +37,14 @@ pub data Fit { curve: Curve, makeup: Makeup, misfit: Misfit }
 data Point { depth: F64, words: F64, is_before_valley: Bool }
 
 // The part of a histogram that's fitted. Every fit uses the same one, so that they can be compared.
-pub type Window { points: List<Point>, peak_words: F64, varying_occurrences: F64 }
+pub type Window {
+  points: List<Point>,
+  peak_words: F64,
+  varying_occurrences: F64,
+  max_differing: F64,  // The largest share of words that a fit may have differ between the copies.
+}
 
-pub fn Window.new(input: Histogram, marks: Landmarks) -> Window {
+pub fn Window.new(input: Histogram, marks: Landmarks, max_differing: F64 = 1.0) -> Window {
   first = max(marks.spike, marks.valley.ceil_div(2))
   span = marks.peaks_end - first + 1
 
@@ -60,6 +65,7 @@ pub fn Window.new(input: Histogram, marks: Landmarks) -> Window {
     points,
     peak_words: F64(input.words_between(marks.valley, marks.peaks_end)),
     varying_occurrences: F64(input.occurrences_between(marks.valley, varying_end)),
+    max_differing,
   }
 }
 
@@ -105,7 +111,7 @@ fn Window.parameter(
     :overdispersion => Parameter { start: 0.5, low: 0.001, high: 1.0 + copy_depth }
     :bias => Parameter { start: 0.005, low: 0.0, high: 0.25 }
     :ln_unique_length => logarithm_near(@peak_words / 2.0, 100.0)
-    :differing => Parameter { start: 0.2, low: 0.0, high: 1.0 }
+    :differing => Parameter { start: 0.2 * @max_differing, low: 0.0, high: @max_differing }
     :pairs | :triples | :quadruples | :larger_families => {
       Parameter { start: 0.05, low: 0.0, high: makeup.max_family_ratio }
     }

@@ -15,6 +15,7 @@ data Options {
   file: cli.FileOrDash?,
   word_length: Positive = 21,   // the length of the words that were counted
   target_depth: Positive = 30,  // the word depth that counts as enough
+  inbred: Bool,                 // the plant's chromosome copies differ in at most 0.1% of bases
 }
 
 Options is cli.Cli { file as "FILE", word_length as "-k --word-length" }
@@ -29,7 +30,7 @@ fn report_error(exit_code: u8, message: Str) -> u8 {
 
 // Only for main's claim.
 fn report_on(input: histogram.Histogram, options: Options) -> Text {
-  outcome = estimate.from_histogram(input, options.word_length)
+  outcome = estimate.from_histogram(input, options.word_length, options.inbred)
   report.write(input, outcome, options.word_length, options.target_depth)
 }
 
@@ -58,7 +59,7 @@ fn main() -> u8 {
     return report_error(exit_bad_input, e.message())
   }
 
-  outcome = estimate.from_histogram(input, options.word_length)
+  outcome = estimate.from_histogram(input, options.word_length, options.inbred)
   io.write_stdout(report.write(input, outcome, options.word_length, options.target_depth)) catch e {
     return report_error(exit_output_lost, "the output is incomplete: {e}")
   }

@@ -284,3 +284,87 @@ test "with misread repeats, the depth can be enough but isn't said to fall short
     expect run_command("--target-depth {target}", input: input) == CommandResult { stdout }
   })
 }
+
+// The figures in a row of a report, one for each column.
+fn figures_in(report: Str, label: Str) -> List<F64> {
+  row = report.lines().first_where(line => line.starts_with(label)) else panic("no row for {label}")
+  row.trim_prefix(label).words().map(cell => {
+    cell.replace(",", "").trim_chars(ascii_set("x%")).to_float() else panic("{cell} is no number")
+  })
+}
+
+fn has_one_figure(report: Str, label: Str, expected: F64, margin: F64) -> Bool {
+  figures_in(report, label) is [figure] and (figure - expected).abs() <= margin
+}
+
+// 500 million bases, 0.05% of which differ, read at 36x.
+const inbred: Str = embed "cases/inbred.histo"
+
+test "an inbred line's few differing words aren't taken for its first peak" with scenarios {
+  with_tool(() => {
+    CommandResult { exit_code, stdout, .. } = run_command("--inbred", input: inbred)
+    expect exit_code == 0 and not stdout.contains("Warning")
+    expect has_one_figure(stdout, "Genome size (bases)", 5e8, margin: 5e6)
+    expect has_one_figure(stdout, "Word depth", 36.0, margin: 0.36)
+    expect has_one_figure(stdout, "Bases differing between copies", 0.05, margin: 0.01)
+    expect stdout.contains("More sequencing: not needed")
+  })
+}
+
+test "an inbred line loses the interpretation whose copies differ greatly" with scenarios {
+  with_tool(() => {
+    shown = report_for(samples.ideal(20.0, [1e8, 5e7]), "--inbred")
+    expect shown.starts_with("Genome size") and shown.contains("Word depth 20.0x per")
+  })
+}
+
+test "an inbred line with no valley gets no size" with scenarios {
+  stdout = """
+    No size is given: there is no valley after the error spike.
+
+    Word occurrences: 1,081
+
+    More sequencing: needed, to bring the genome's peak clear of the errors.
+
+    """
+
+  with_tool(() => {
+    run = run_command("--inbred", input: "1 900\n2 80\n3 7\n")
+    expect run == CommandResult { exit_code: 1, stdout }
+  })
+}
+
+test "the other reasons for giving no size are the same for an inbred line" with scenarios {
+  input = each(
+    "7 5\n8 400\n9 900\n10 500\n11 5",
+    "1 900\n8 400\n9 900\n10 800\n11 700",
+    "1 900000\n8 400\n9 900\n10 500\n11 5",
+  )
+
+  with_tool(() => {
+    run = run_command("--inbred", input: input)
+    expect run.exit_code == 1 and run == run_command("", input: input)
+  })
+}
+
+type Millions = Int where 0 <= it <= 100
+
+test "with --inbred, no histogram's copies are shown to differ by over 0.1%" (
+  peaks: [Millions; 4],
+  word_length: Positive,
+) with scenarios {
+  input = samples.ideal(15.0, peaks.map(millions => 1e6 * F64(millions) + 1e4))
+  with_tool(() => {
+    run = run_command("--inbred -k {word_length}", input: input)
+    expect figures_in(run.stdout, "Bases differing between copies").all(percent => percent <= 0.1)
+  })
+}
+
+test "an outbred plant that's said to be inbred keeps the bound at any word length" with scenarios {
+  word_length = each(1, 21, 31, 127, 5000, Int.max_value())
+  input = each(outbred(), samples.ideal(20.0, [1e8]), "1 20\n12 208\n13 343\n14 1\n15 1\n")
+  with_tool(() => {
+    run = run_command("--inbred -k {word_length}", input: input)
+    expect figures_in(run.stdout, "Bases differing between copies").all(percent => percent <= 0.1)
+  })
+}
