@@ -368,3 +368,41 @@ test "an outbred plant that's said to be inbred keeps the bound at any word leng
     expect figures_in(run.stdout, "Bases differing between copies").all(percent => percent <= 0.1)
   })
 }
+
+// A billion bases, 80% of them in pairs, read at 20x.
+const duplicated_inbred: Str = embed "cases/duplicated_inbred.histo"
+
+test "a heavily duplicated line that's said to be inbred gets its whole size" with scenarios {
+  with_tool(() => {
+    CommandResult { exit_code, stdout, .. } = run_command("--inbred", input: duplicated_inbred)
+    expect exit_code == 0
+    expect has_one_figure(stdout, "Genome size (bases)", 1e9, margin: 1e7)
+    expect has_one_figure(stdout, "Word depth", 20.0, margin: 0.2)
+    expect has_one_figure(stdout, "Repeated share", 80.0, margin: 1.0)
+    expect stdout.count("Warning") == 1 and stdout.contains("most of the genome duplicated")
+    expect stdout.contains("More sequencing: needed. It takes 50% more reads")
+  })
+}
+
+test "without --inbred, the same line passes for an outbred plant of half the size" with scenarios {
+  stdout = """
+    Genome size (bases)                500,028,617
+    Repeated share                            0.0%
+    Bases differing between copies           1.06%
+    Word depth                               40.0x
+      per chromosome copy                    20.0x
+    Misfit                                   0.08%
+
+    Word occurrences                22,469,135,877
+      errors (valley at 6)           2,469,377,551
+      fitted peaks                  19,999,758,326
+      high tail (above 175)                      0
+
+    More sequencing: not needed. The reads reach the target word depth of 30x.
+
+    """
+
+  with_tool(() => {
+    expect run_command("", input: duplicated_inbred) == CommandResult { stdout }
+  })
+}
