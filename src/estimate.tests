@@ -1,8 +1,8 @@
 import ./advice
 import ./samples { Plant, Sequenced }
 
-fn interpretations_of(text: Str) -> List<Interpretation> {
-  match from_histogram(histogram.parse(text), samples.word_length) {
+fn interpretations_of(text: Str, is_inbred: Bool = false) -> List<Interpretation> {
+  match from_histogram(histogram.parse(text), samples.word_length, is_inbred) {
     :sized(_, found) => found
     :no_size(_) => []
   }
@@ -80,6 +80,47 @@ test "the true figures are shown however much of the genome is duplicated" (
       and is_within(0.03, one.depth, F64(depth))
       and (one.repeated_share - share).abs() < 0.03
   })
+}
+
+// Expects one interpretation, with the line's size and depth, and returns it.
+fn check_inbred(text: Str, size: F64, depth: F64) -> Interpretation {
+  found = interpretations_of(text, is_inbred: true)
+  expect found.size == 1
+  expect is_within(0.03, found[0].size, size) and is_within(0.03, found[0].depth, depth)
+  found[0]
+}
+
+type InbredDepth = Int where 20 <= it <= 100
+type InbredPercent = Int where 0 <= it <= 90
+type Places = Int where 2 <= it <= 4
+type DifferingPerMillion = Int where 0 <= it <= 1000
+
+test "an inbred line that's up to 90% duplicated gets just its true figures" (
+  depth: InbredDepth,
+  duplicated: InbredPercent,
+  places: Places,
+  differing: DifferingPerMillion,
+) {
+  set_time_limit(120s)
+  (share, bases) = (F64(duplicated) / 100.0, F64(differing) / 1e6)
+  text = samples.inbred(F64(depth), share, places, 1.0 - (1.0 - bases).powi(samples.word_length))
+  found = check_inbred(text, 1e8, F64(depth))
+  expect (found.repeated_share - share).abs() < 0.03
+  expect found.differing_bases is some(measured) and (measured - bases).abs() < 0.0002
+}
+
+// The pairs outnumber the unique words from 67%, and make the tallest peak from 74%.
+test "so does one at the least depth, whichever of its peaks is the tallest" {
+  set_time_limit(120s)
+  (share, places) = each((0.0, 2), (0.7, 2), (0.74, 2), (0.9, 2), (0.9, 3), (0.9, 4))
+  _ = check_inbred(samples.inbred(20.0, share, places, each(0.0, 0.0207)), 1e8, 20.0)
+}
+
+test "so do the reads of a made-up inbred line" {
+  set_time_limit(120s)
+  (families, differing_bases) = each((0, 0.001), (16, 0.0), (18, 0.0005))
+  plant = Plant { families: List.filled(families, 2), differing_bases, depth: 20.0 }
+  _ = check_inbred(plant.sequence().histogram, F64(plant.size), plant.depth)
 }
 
 test "the high tail counts toward the size, as repeats" {

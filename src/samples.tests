@@ -32,6 +32,18 @@ pub fn duplicated(depth: F64, share: F64, differing: F64) -> Text {
   ])
 }
 
+// An inbred line of 100 million bases, a share of which is in families with this many places. So
+// few of its words differ that a family is taken to lose at most one copy.
+pub fn inbred(depth: F64, share: F64, places: Int, differing: F64) -> Text {
+  (unique, families) = (1e8 * (1.0 - share), 1e8 * share / F64(places))
+  var sizes = List.filled(2 * places, 0.0)
+  sizes[0] = (1e8 + unique) * differing
+  sizes[1] = unique * (1.0 - differing)
+  sizes[2 * places - 2] = families * F64(places) * differing
+  sizes[2 * places - 1] = families * (1.0 - F64(places) * differing)
+  ideal(depth / 2.0, sizes)
+}
+
 // A plant of 500 million bases that's read too thinly to have a peak, and its chloroplast of
 // 130,000, which has a share of the occurrences.
 pub fn skim(depth: F64, chloroplast_share: F64) -> Text {
