@@ -9,19 +9,23 @@ const rival_leeway = 1.05
 // An ordinary fit to a duplicated genome misses its depth by a few percent.
 const duplicated_leeway = 1.1
 
+// An inbred line's tallest peak is of words in one to four places, if a tenth of it is unique. When
+// the first two peaks are wide, they merge into one whose top is between them.
+const inbred_summit_places = [1.0, 1.5, 2.0, 3.0, 4.0]
+
+// At half its depth, an inbred line's differing words pass for a unique share of about 2% at most.
+const min_inbred_unique_share = 0.05
+
 // The best fit near the summit, between the fits at half and twice its depth. Twice the depth is
 // tried because the best fit may itself be the halved one.
-pub fn candidates(window: Window, summit: Int) -> [Fit; 3] {
+pub fn candidates(window: Window, summit: Int, is_inbred: Bool = false) -> [Fit; 3] {
   spec middle = result[1].curve.peaks.copy_depth
   claim is_fit_near(result[0], window, middle / 2.0)
   claim is_fit_near(result[2], window, middle * 2.0)
   claim result[1].misfit <= window.fit_near(F64(summit) / 2.0, search_leeway).misfit
-  claim result[1].misfit <= window.fit_near(F64(summit), search_leeway).misfit
+  claim is_inbred or result[1].misfit <= window.fit_near(F64(summit), search_leeway).misfit
 
-  as_two_copies = window.fit_near(F64(summit) / 2.0, search_leeway)
-  as_one_copy = window.fit_near(F64(summit), search_leeway)
-  ordinary = if as_one_copy.misfit < as_two_copies.misfit { as_one_copy } else { as_two_copies }
-  best = or_duplicated(window, ordinary, ordinary.curve.peaks.copy_depth, ordinary.misfit)
+  best = if is_inbred { best_inbred_fit(window, summit) } else { best_fit(window, summit) }
 
   // A duplicated inbred line at half the depth fits every histogram as well as the best fit does.
   // So there it has to beat that too, as it does if there's a peak which the best fit leaves out.
@@ -34,6 +38,27 @@ pub fn candidates(window: Window, summit: Int) -> [Fit; 3] {
     best,
     or_duplicated(window, doubled, twice, doubled.misfit),
   ]
+}
+
+fn best_fit(window: Window, summit: Int) -> Fit {
+  as_two_copies = window.fit_near(F64(summit) / 2.0, search_leeway)
+  as_one_copy = window.fit_near(F64(summit), search_leeway)
+  ordinary = if as_one_copy.misfit < as_two_copies.misfit { as_one_copy } else { as_two_copies }
+  or_duplicated(window, ordinary, ordinary.curve.peaks.copy_depth, ordinary.misfit)
+}
+
+// An inbred line has hardly any one-copy words, so a peak before the summit holds its unique ones.
+// A lower depth has more peaks to fit with, so it's taken only if it's clearly better, and its
+// first peak is more than a few differing words or the skewed side of the next.
+fn best_inbred_fit(window: Window, summit: Int) -> Fit {
+  var best = window.fit_near(F64(summit) / 2.0, search_leeway)
+  for places in inbred_summit_places {
+    duplicated = window.fit_near(F64(summit) / (2.0 * places), search_leeway, :duplicated)
+    if duplicated.curve.genome.unique_share() < min_inbred_unique_share { continue }
+    if not is_about_as_good(best.misfit, duplicated.misfit) { best = duplicated }
+  }
+
+  best
 }
 
 // The ordinary fit near a depth, or a duplicated one that's better.

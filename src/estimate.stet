@@ -52,7 +52,7 @@ pub fn from_histogram(input: Histogram, word_length: Int, is_inbred: Bool = fals
   // Each plausible fit has an interpretation, and no other fit has one.
   claim if result is :sized(marks, found) {
     allowed = max_differing_words(word_length, is_inbred)
-    tried = depths.candidates(Window(input, marks, allowed), marks.summit)
+    tried = depths.candidates(Window(input, marks, allowed), marks.summit, is_inbred)
     plausible = tried.filter(fitted => depths.is_plausible(fitted, tried))
     found.size == plausible.size and every at, one in found { describes(one, plausible[at]) }
   }
@@ -64,7 +64,7 @@ pub fn from_histogram(input: Histogram, word_length: Int, is_inbred: Bool = fals
 
   marks = landmarks.find(input) catch reason { return :no_size(reason) }
   window = Window(input, marks, max_differing_words(word_length, is_inbred))
-  fits = depths.keep_plausible(depths.candidates(window, marks.summit))
+  fits = depths.keep_plausible(depths.candidates(window, marks.summit, is_inbred))
   found = fits.map(fitted => interpret(input, marks, fitted, word_length))
   if is_inbred and not found.all(one => one.could_be_inbred()) { panic("a fit left its bounds") }
   :sized(marks, found)

@@ -123,6 +123,16 @@ test "so do the reads of a made-up inbred line" {
   _ = check_inbred(plant.sequence().histogram, F64(plant.size), plant.depth)
 }
 
+// No peak of the model is skewed, but those of a genome that's all in families can add up to one.
+test "the skewed side of an inbred line's peak isn't taken for peaks of its own" {
+  skewed = samples.ideal(12.0, [0.0, 0.0, 0.0, 0.0, 1.5e6, 4.5e6, 9e6, 8.5e7])
+  _ = check_inbred(skewed, 1e8, 93.3)
+}
+
+test "an outbred plant that's said to be inbred gets twice its size and half its depth" {
+  _ = check_inbred(samples.ideal(20.0, [4e7, 8e7]), 2e8, 20.0)
+}
+
 test "the high tail counts toward the size, as repeats" {
   [found] = interpretations_of(samples.ideal(20.0, [4e7, 8e7]) + "1000000000 4\n")
     else panic("expected one interpretation")

@@ -44,6 +44,11 @@ pub fn Genome.peak_sizes(self) -> List<F64> {
 
 pub fn Genome.is_mostly_paired(self) -> Bool { 2.0 * @families_of(2) > @unique_length }
 
+// Among the bases that are in up to four places, so that larger repeats don't dilute it.
+pub fn Genome.unique_share(self) -> F64 {
+  @unique_length / [1, 2, 3, 4].sum(places => F64(places) * @families_of(places))
+}
+
 fn Genome.families_of(self, places: Int) -> F64 {
   @unique_length * if places == 1 { 1.0 } else { @family_ratios[min(places - 2, 3)] }
 }

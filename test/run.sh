@@ -41,6 +41,14 @@ tr -d , < out | awk '
   END { exit !(size > 22.48e9 && size < 22.52e9 && total > 9e11 && parts == total) }
 ' || { cat out; exit 1; }
 
+# Said to be inbred, its one-copy peak holds the unique words, so it has twice the size.
+expect_exit 0 "$PROGRAM" --inbred large
+expect_text out 'More sequencing: needed. It takes 50% more reads'
+tr -d , < out | awk '
+  /^Genome size/ { size = $NF; columns = NF - 3 }
+  END { exit !(columns == 1 && size > 44.96e9 && size < 45.04e9) }
+' || { cat out; exit 1; }
+
 expect_exit 2 "$PROGRAM" missing
 expect_text err 'no such file or folder'
 
