@@ -6,7 +6,7 @@
 ## Rules that must always hold
 1. The word occurrences given to errors, fitted peaks and the high tail add up exactly to my input's total.
 2. If there's no valley after the error spike, I'm given no size.
-3. If half the depth fits about as well, I'm shown both interpretations. One that needs a mostly duplicated genome has to fit clearly better, since it can match any histogram.
+3. If half the depth fits about as well, I'm shown both interpretations, unless `--inbred` rules one out. One that needs a mostly duplicated genome has to fit clearly better, since it can match any histogram.
 4. I'm never told that I've sequenced enough while an interpretation that I'm shown falls short.
 5. Outside the cases that README.md lists under "Where the figures can be wrong", one interpretation's size, repeated share, difference between the copies and depth are close to my diploid plant's real ones.
 6. A histogram with a damaged line, no words or too large a total is refused, with the line at fault if there is one, and is never partly used. One that only seems cut short is used, with a warning.
@@ -16,7 +16,7 @@
 
 ## Other rules
 - "About as well" is a misfit of at most 1.25 times the best one, plus one percentage point. A fit is "clearly better" than one that doesn't do about as well.
-- With `--inbred`, the first peak holds the words that are in one place, even if a later one is taller. A few differing words at half its depth aren't taken for it.
+- With `--inbred`, the first peak holds the words that are in one place, even if a later one is taller. A peak before the tallest is taken for it only if that fits clearly better, and it holds at least 5% of the bases that are in up to four places. A smaller one that fits clearly better gets a column beside the other.
 - Rows may come in any order. A missing depth has no words, depth 0 is ignored, and a repeated depth or a total above 2^63 - 1 is refused.
 - The spike's top may be at depth 1, 2 or 3, or in the first row if the histogram starts deeper and its tallest peak is at least four times as deep as that. Otherwise such a histogram has no spike, and is to be counted again.
 - A valley needs a fall and then a rise, each of over four standard deviations of counting noise. One odd row doesn't make one.

@@ -30,6 +30,7 @@ input.
 |-|-|-|
 | `-k`, `--word-length N` | 21 | The length of the words that were counted. |
 | `--target-depth N` | 30 | The word depth that counts as enough. |
+| `--inbred` | | The plant's chromosome copies differ in at most 0.1% of bases. |
 
 It exits with 0 if it gives a size, 1 if it gives none, 2 for bad input or options, and 3 if its
 output was lost.
@@ -48,20 +49,38 @@ output was lost.
   the true depth can only be higher, so it's "not needed" if the depth shown is enough, and otherwise
   "unknown". Other warnings don't affect it.
 
+## Inbred lines
+A heavily duplicated inbred line has the very histogram of an outbred plant of half the size, so say
+which it is with `--inbred`. Then only interpretations whose copies differ in at most 0.1% of bases
+are weighed or shown. The first peak holds the words that are in one place, even when the next peak
+is taller, and a few differing words at half its depth aren't taken for it. A clean line that's up
+to 90% duplicated, read at 20x or more, gets one column, with its size and depth within 3%. The
+report's form, the warnings, the reasons for giving no size and the exit codes are the same.
+
+**An outbred plant gets twice its size and half its depth with `--inbred`,** since the words that are
+on one chromosome copy are taken for the unique ones. So it may be told to buy reads that it doesn't
+need. It usually gets the warning of a duplicated genome, but not if its copies differ by over about
+3%. If they differ by under about 0.3%, its true size may be shown too, or alone, with 0.10% differing.
+
+## Where the figures can be wrong
 Chloroplast and mitochondrial words can't be told from repeats, so they add to the size unless you
 remove their reads first.
 
-## Where the figures can be wrong
-These were seen on simulated data. It hasn't been tried on real reads.
+The rest were seen on simulated data. The command hasn't been tried on real reads.
 - **Repeats with a hundred or more nearly identical copies.** The same misreadings recur, and pass
   for the genome's words, so the errors come out too low. If they form the tallest peak, the size is
   several times too high, and there's a warning. Short of that there may be none: the size can be 20%
   too high, the repeated share several points too low, and the differing bases double. They can also
   act as a contaminant does, below. Rarely there's no size, and more sequencing is asked for.
 - **An inbred line with more duplicated words than unique ones** has the very histogram of an outbred
-  plant of half the size, and is taken for one, with no second column or warning. Its depth comes out
-  double, so it may be told that it needs no more sequencing when it does. From about 0.1% of bases
-  differing between its copies, its true size is shown.
+  plant of half the size. Without `--inbred` it's taken for one, with no second column or warning. Its
+  depth comes out double, so it may be told that it needs no more sequencing when it does. From about
+  0.1% of bases differing between its copies, its true size is shown.
+- **With `--inbred`,** the same still happens to a line whose unique words are few enough to be
+  differing ones: from 98% duplicated, or from 90% with words of 100 bases. A second column can
+  appear from 95% duplicated, with words of over 80 bases, or with very wide or skewed peaks. Very
+  wide peaks near 20x can put the size 6% off. An outbred plant gets twice its size, as above, and a
+  shallower contaminant can pass for the first peak.
 - **A contaminant** at half the plant's depth or more adds to the size, and can double the differing
   bases, with no warning. One at a quarter of that depth or less can pass for the plant's first
   peak, and make the size two or more times too high. Then there's a warning, which a heavily
@@ -94,6 +113,9 @@ Each of these holds for every run that finishes.
   the depth, which can be shown but never rules out another fit. That a fit stays near the depth it
   was asked for, that it's the best there, when a duplicated one is chosen, and its misfit are only
   tested.
+- **Inbred lines.** With `--inbred`, no interpretation's copies differ by more than 0.1%, give or take
+  a billionth for rounding. That's checked on every call, and a run that broke it would stop with no
+  report. That none does, and which peak is taken for the unique words, are only tested.
 - **Advice.** It's "not needed" exactly when there's a size, no warning that it's too small, and every
   interpretation reaches the target. So it never is when every size is under 50 million bases.
   Otherwise, it's to check the sample exactly when there's that warning, or one of a deeper peak or of
@@ -116,6 +138,8 @@ Besides the parts named above: the exit codes, and the accuracy of the figures. 
 twelve made-up plants, one of the interpretations has the size and depth within 3%, the repeated share
 within 3 points and the differing bases within 0.2 points. Seven of those plants are over 60% repeats,
 with up to 700 copies. Generated histograms with sharp peaks cover plants that are up to 95%
-duplicated, contaminated or thinly read, and files that lack their first or last rows.
+duplicated, contaminated or thinly read, and files that lack their first or last rows. With `--inbred`,
+they cover lines read at 20x to 100x with up to 90% of their bases in two, three or four places, and
+there are simulated reads of three more lines.
 
 Indexes, integer overflow and the bounds of the fit's parameters are checked at run time.
