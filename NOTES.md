@@ -16,7 +16,7 @@
 
 ## Other rules
 - "About as well" is a misfit of at most 1.25 times the best one, plus one percentage point. A fit is "clearly better" than one that doesn't do about as well.
-- With `--inbred`, the first peak holds the words that are in one place, even if a later one is taller. A peak before the tallest is taken for it only if that fits clearly better, and it holds at least 5% of the bases that are in up to four places. A smaller one that fits clearly better gets a column beside the other.
+- With `--inbred`, the first peak holds the words that are in one place, even if a later one is taller. A peak before the tallest is taken for it only if that fits clearly better, and it holds at least 5% of the bases that are in up to four places. A smaller one at half the depth, if it fits clearly better, gets a column beside the other.
 - Rows may come in any order. A missing depth has no words, depth 0 is ignored, and a repeated depth or a total above 2^63 - 1 is refused.
 - The spike's top may be at depth 1, 2 or 3, or in the first row if the histogram starts deeper and its tallest peak is at least four times as deep as that. Otherwise such a histogram has no spike, and is to be counted again.
 - A valley needs a fall and then a rise, each of over four standard deviations of counting noise. One odd row doesn't make one.

@@ -13,7 +13,8 @@ const duplicated_leeway = 1.1
 // the first two peaks are wide, they merge into one whose top is between them.
 const inbred_summit_places = [1.0, 1.5, 2.0, 3.0, 4.0]
 
-// At half its depth, an inbred line's differing words pass for a unique share of about 2% at most.
+// At half its depth, an inbred line's differing words pass for unique ones. With words of 21 bases,
+// they make a share of about 2% at most.
 const min_inbred_unique_share = 0.05
 
 // The best fit near the summit, between the fits at half and twice its depth. Twice the depth is

@@ -201,6 +201,7 @@ type Height = Int where 0 <= it <= 1_000_000_000_000
 data Plateau { width: u8, height: Height }
 
 test "a histogram of any shape gives sane figures, or none" (plateaus: [Plateau; 3]) {
+  set_time_limit(120s)
   var text = "1 5000\n2 500\n3 1\n", depth = 6, total = 6003
   for plateau in plateaus {
     for _ in 0..plateau.width % 16 {
@@ -210,7 +211,8 @@ test "a histogram of any shape gives sane figures, or none" (plateaus: [Plateau;
     }
   }
 
-  for found in interpretations_of(text + "100 1\n") {
+  text.add("100 1\n")
+  for found in interpretations_of(text) + interpretations_of(text, is_inbred: true) {
     expect found.ledger.errors + found.ledger.peaks + found.ledger.tail == total + 100
     expect found.size.is_finite() and found.size > 0.0 and found.depth > 0.0
     expect 0.0 <= found.repeated_share <= 1.0

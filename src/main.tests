@@ -145,7 +145,10 @@ test "each other reason for giving no size has its own message and advice" with 
 test "a peak at an absurd depth is a poor fit, and not a crash" with scenarios {
   depth = each(10, 15, 22) * 10_000_000_000_000_000
   input = "1 900\n{depth} 20\n{depth + 1} 20\n{depth + 2} 1\n"
-  with_tool(() => { expect report_for(input).contains("the peaks fit poorly") })
+  arguments = each("", "--inbred")
+  with_tool(() => {
+    expect report_for(input, arguments).contains("the peaks fit poorly")
+  })
 }
 
 test "a peak that fits poorly at every depth is shown at all three" with scenarios {
