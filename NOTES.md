@@ -1,18 +1,22 @@
 # Notes
 
 ## Open questions about the spec
-- **Does one small column of several count as "a size too small for a plant"?** We take those words to mean the warning, which needs every column to be under 50 million bases. So columns of 70 and 35 million can still get "not needed", as the contaminant in README.md's limits does. Counting any one column would also take that advice from every inbred plant under 100 million bases that's run without `--inbred`.
+None.
 
 ## Rules that must always hold
 1. The word occurrences given to errors, fitted peaks and the high tail add up exactly to my input's total.
 2. If there's no valley after the error spike, I'm given no size.
-3. If half the depth fits about as well, I'm shown both interpretations, unless `--inbred` rules one out. One that needs a mostly duplicated genome has to fit clearly better, since it can match any histogram.
+3. If half the depth fits about as well, I'm shown both interpretations, unless `--inbred` or rule 11 rules one out. One that needs a mostly duplicated genome has to fit clearly better, since it can match any histogram.
 4. I'm never told that I've sequenced enough while an interpretation that I'm shown falls short.
-5. Outside the cases that README.md lists under "Where the figures can be wrong", one interpretation's size, repeated share, difference between the copies and depth are close to my diploid plant's real ones.
+5. Outside the cases that README.md lists under "Where the figures can be wrong", one interpretation's size, repeated share, difference between the copies and depth are close to my plant's real ones, if I gave its true ploidy.
 6. A histogram with a damaged line, no words or too large a total is refused, with the line at fault if there is one, and is never partly used. One that only seems cut short is used, with a warning.
 7. If I say that my plant is inbred, I'm never shown copies that differ by more than 0.1%.
 8. When a warning says that the peak may not be my plant's (a size too small, a deeper peak or misread repeats), I'm never given an amount of reads to buy.
 9. I'm never told "not needed" when every size that I'm shown is too small for a plant.
+10. Unless I set the target, I'm never told "not needed" while a column's word depth is under 15 times my ploidy.
+11. With a ploidy N above 2, I'm shown, once each, every reading of the tallest peak as 1 to N copies that fits about as well. The exception is one with at most 0.1% differing, if one at N times its depth fits about as well with at most 5% differing.
+12. With a ploidy above 2, every column's high tail starts beyond 1.5 times its word depth.
+13. Without `--ploidy`, I get the report for a diploid, exactly as with `--ploidy 2`.
 
 ## Other rules
 - "About as well" is a misfit of at most 1.25 times the best one, plus one percentage point. A fit is "clearly better" than one that doesn't do about as well.
@@ -23,7 +27,7 @@
 - No size is given if the peak is too small to be the genome's: the spike has over five times the peaks' occurrences, or over half of them at depth 4 and deeper.
 - A histogram whose deepest words number more than 16 is taken to be capped. That row counts as tail at its stated depth, with a warning. If the cap comes before the tallest peak that's shown has fallen by half, no size is given.
 - The cap warning is also given if the last depth and the one before it have more than 16 words together. From a last depth of 100, that reaches back by a fifth of its square root.
-- The high tail is everything deeper than 4.5 times the tallest peak's top.
+- The high tail is everything deeper than 2.25 times the ploidy times the tallest peak's top, which is 4.5 times for a diploid.
 - Before the valley, errors are the words that the peaks don't explain. From there to the tallest peak, they're the fitted foot of the spike.
 - A fit has more repeats of one copy number than unique words only if that's clearly better, and then there's a warning. At half the best depth, such a fit has to be clearly better than the best one too, and is shown beside it and never in its place.
 - The same warning is given if every interpretation has more bases in two places than in one.
@@ -32,5 +36,5 @@
 - There's a warning if every interpretation's misfit is above 5%.
 - There's a warning if misread repeats could make the tallest peak: the words at 150 times its depth or more, with three misreadings for each base, come to at least half of the words from the valley to 1.5 times its depth.
 - Failing that, there's a warning of a deeper peak if a doubling of the depth, from 2.5 times the tallest peak's or beyond, has nine tenths of the words of the doubling before it (leaving out the tallest peak's), a tenth of the tallest peak's words, and more occurrences than that peak.
-- There's a warning if every interpretation's size is under 50 million bases.
+- There's a warning if every interpretation's size, for one set, is under 50 million bases.
 - The depth is compared with the target as it's printed, to one decimal place.
