@@ -72,9 +72,20 @@ pub fn Window.new(input: Histogram, marks: Landmarks, max_differing: F64 = 1.0) 
 // The best fit whose depth for one copy is within a factor of `leeway` of `copy_depth`.
 pub fn Window.fit_near(self, copy_depth: F64, leeway: F64, makeup: Makeup = :ordinary) -> Fit {
   parameters = Unknown.all.map(unknown => @parameter(unknown, copy_depth, leeway, makeup))
+
+  // The chances take most of the time, and most of the search's trials leave them as they were.
+  var form = [0.0; 3], chances = List<List<F64>>()
   solution = least_squares.minimize(parameters, values => {
     curve = @curve_from(unknown => values[Int(unknown)])
-    @points.map(point => even_noise(curve.words_at(point.depth)) - even_noise(point.words))
+    if curve.peaks.form() != form {
+      form = curve.peaks.form()
+      chances = @points.map(point => curve.peaks.chances_at(point.depth))
+    }
+
+    List.filled_by(@points.size, at => {
+      expected = curve.peaks.words_with(chances[at]) + curve.spike.words_at(@points[at].depth)
+      even_noise(expected) - even_noise(@points[at].words)
+    })
   })
 
   best = @curve_from(unknown => solution.values[Int(unknown)])

@@ -54,10 +54,18 @@ fn Genome.families_of(self, places: Int) -> F64 {
 }
 
 // How many distinct words the peaks expect at a depth.
-pub fn Peaks.words_at(self, depth: F64) -> F64 {
-  ln_factorial = (depth + 1.0).ln_gamma()
+pub fn Peaks.words_at(self, depth: F64) -> F64 { @words_with(@chances_at(depth)) }
+
+pub fn Peaks.words_with(self, chances: [F64]) -> F64 {
   var words = 0.0
-  for index, size in @sizes {
+  for index, size in @sizes { words += size * chances[index] }
+  words
+}
+
+// For each peak, the chance that one of its words is seen this many times.
+pub fn Peaks.chances_at(self, depth: F64) -> List<F64> {
+  ln_factorial = (depth + 1.0).ln_gamma()
+  List.filled_by(@sizes.size, index => {
     mean = F64(index + 1) * @copy_depth
     excess = @overdispersion + @bias * mean
     shape = mean / excess
@@ -65,11 +73,12 @@ pub fn Peaks.words_at(self, depth: F64) -> F64 {
     ln_chance = ln_ways + depth * excess.ln() - (depth + shape) * excess.log1p()
 
     // A chance is at most 1, but at depths near 10^17 rounding could make this one overflow.
-    words += size * min(ln_chance, 0.0).exp()
-  }
-
-  words
+    min(ln_chance, 0.0).exp()
+  })
 }
+
+// All that a peak's chances depend on.
+pub fn Peaks.form(self) -> [F64; 3] { [@copy_depth, @overdispersion, @bias] }
 
 fn binomial(hits: Int, tries: Int, chance: F64) -> F64 {
   var ways = 1.0
