@@ -11,6 +11,9 @@ const max_points = 1000
 // repeats up to this multiple of the summit's depth add words to the one-copy peak.
 const max_varying_multiple = 100
 
+// Enough to fill the fitted range, even when the depth is a quarter of the summit's.
+const largest_diploid_family = 10
+
 // The foot of the spike falls as a power of the depth, or exponentially, or by a mix of the two.
 pub data Spike { start: F64, height: F64, power: F64, rate: F64 }
 
@@ -143,7 +146,8 @@ fn Window.curve_from(self, value: fn(Unknown) -> F64) -> Curve {
     unique_length,
     repeated_length: max(@varying_occurrences / (2.0 * copy_depth) - unique_length, 0.0),
     differing: value(:differing),
-    family_ratios: [value(:pairs), value(:triples), value(:quadruples), value(:larger_families)],
+    family_ratios: [value(:pairs), value(:triples), value(:quadruples)]
+      + List.filled(largest_diploid_family - 4, value(:larger_families)),
   }
 
   Curve {

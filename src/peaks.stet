@@ -1,18 +1,23 @@
-// The histogram that a diploid genome should give. A word that the plant has n copies of falls in
-// a negative binomial peak at n times the depth of one copy.
+// The histogram that a genome should give. A word that the plant has n copies of falls in a
+// negative binomial peak at n times the depth of one copy.
 
-// Enough to fill the fitted range, even when the depth is a quarter of the summit's.
-const largest_family = 10
+// How many sets of chromosomes a plant has.
+pub type Ploidy = Int where 2 <= it <= 6
 
 // Lengths are in bases of one set of chromosomes, and a word starts at every base.
 pub data Genome {
+  ploidy: Ploidy = 2,
   unique_length: F64,
   repeated_length: F64,
-  differing: F64,  // The share of words that differ between the two chromosome copies.
+  differing: F64,  // The share of words that differ between a pair of chromosome copies.
+
+  // The share of the other words that differ too, between a polyploid's copies that aren't a pair.
+  // It's 0 if all the copies differ equally.
+  divergence: F64 = 0.0,
 
   // A family is a word that one set of chromosomes has in several places. These are the families of
-  // two, three, four and each larger size, for each unique word.
-  family_ratios: [F64; 4],
+  // two, three and so on, for each unique word.
+  family_ratios: List<F64>,
 }
 
 pub data Peaks {
@@ -26,13 +31,17 @@ pub data Peaks {
 }
 
 pub fn Genome.peak_sizes(self) -> List<F64> {
-  var sizes = List.filled(2 * largest_family, 0.0)
+  if @ploidy == 2 { @diploid_sizes() } else { @polyploid_sizes() }
+}
+
+fn Genome.diploid_sizes(self) -> List<F64> {
+  var sizes = List.filled(2 * @largest_family(), 0.0)
 
   // Wherever the chromosome copies differ, one of them has a word that's found nowhere else.
   sizes[0] = @differing * (@unique_length + @repeated_length)
 
   // The family's own word then has one copy fewer, for each of its places that differs.
-  for places in 1..=largest_family {
+  for places in 1..=@largest_family() {
     families = @families_of(places)
     for lost in 0..=places {
       sizes[2 * places - lost - 1] += families * binomial(lost, places, @differing)
@@ -42,6 +51,43 @@ pub fn Genome.peak_sizes(self) -> List<F64> {
   sizes
 }
 
+// All the copies start with the same word. It may change in a pair's ancestor, and then in each
+// copy, and every change makes a word that's found nowhere else.
+fn Genome.polyploid_sizes(self) -> List<F64> {
+  (copy_keeps, pair_keeps) = ((1.0 - @differing).sqrt(), (1.0 - @divergence).sqrt())
+
+  // These lists have the chances that 0, 1, 2... copies still have the first word.
+  var in_pair = List.filled_by(3, kept => pair_keeps * binomial(kept, 2, copy_keeps))
+  in_pair[0] += 1.0 - pair_keeps
+  unchanged = pair_keeps * copy_keeps
+  var in_place: List<F64> = if @ploidy % 2 == 1 { [1.0 - unchanged, unchanged] } else { [1.0] }
+  for _ in 0..@ploidy / 2 { in_place = chances_of_sum(in_place, in_pair) }
+
+  var sizes = List.filled(@ploidy * @largest_family(), 0.0), in_family: List<F64> = [1.0]
+  for places in 1..=@largest_family() {
+    in_family = chances_of_sum(in_family, in_place)
+    families = @families_of(places)
+    for index, chance in in_family[1..] { sizes[index] += families * chance }
+  }
+
+  // A new word is on both copies of a pair, or else on one copy.
+  length = @unique_length + @repeated_length
+  on_both = F64(@ploidy / 2) * (1.0 - pair_keeps) * (1.0 - @differing)
+  sizes[1] += length * on_both
+  sizes[0] += length * (F64(@ploidy) * (1.0 - unchanged) - 2.0 * on_both)
+  sizes
+}
+
+// The chances of each sum of two independent counts.
+fn chances_of_sum(first: [F64], second: [F64]) -> List<F64> {
+  var sums = List.filled(first.size + second.size - 1, 0.0)
+  for i, a in first {
+    for j, b in second { sums[i + j] += a * b }
+  }
+
+  sums
+}
+
 pub fn Genome.is_mostly_paired(self) -> Bool { 2.0 * @families_of(2) > @unique_length }
 
 // Among the bases that are in up to four places, so that larger repeats don't dilute it.
@@ -49,8 +95,10 @@ pub fn Genome.unique_share(self) -> F64 {
   @unique_length / [1, 2, 3, 4].sum(places => F64(places) * @families_of(places))
 }
 
+fn Genome.largest_family(self) -> Int { @family_ratios.size + 1 }
+
 fn Genome.families_of(self, places: Int) -> F64 {
-  @unique_length * if places == 1 { 1.0 } else { @family_ratios[min(places - 2, 3)] }
+  @unique_length * if places == 1 { 1.0 } else { @family_ratios[places - 2] }
 }
 
 // How many distinct words the peaks expect at a depth.

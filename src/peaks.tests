@@ -35,3 +35,50 @@ test "with no family larger than two, the peaks have the published sizes" {
   expect is_close(sizes[3], pairs * same * same)
   expect sizes[4..].all(size => size == 0.0)
 }
+
+// In the next two tests, each copy or pair keeps a word half of the time.
+test "a triploid's copies may differ equally" {
+  genome = Genome {
+    ploidy: 3,
+    unique_length: 8.0,
+    repeated_length: 0.0,
+    differing: 0.75,
+    family_ratios: [],
+  }
+
+  expect genome.peak_sizes() == [3.0 + 12.0, 3.0, 1.0]
+}
+
+test "a hybrid's identical pairs make even peaks, unless an odd copy stands alone" {
+  hybrid = Genome {
+    unique_length: 4.0,
+    repeated_length: 0.0,
+    differing: 0.0,
+    divergence: 0.75,
+    family_ratios: [],
+  }
+
+  expect Genome { ..hybrid, ploidy: 4 }.peak_sizes() == [0.0, 6.0, 0.0, 1.0]
+  expect Genome { ..hybrid, ploidy: 3 }.peak_sizes() == [3.0, 3.0, 1.0]
+}
+
+type Percent = Int where 0 <= it <= 100
+
+test "the peaks hold every base of every set once" (
+  ploidy: Ploidy,
+  differing: Percent,
+  divergence: Percent,
+) {
+  sizes = Genome {
+    ploidy,
+    unique_length: 100.0,
+    repeated_length: 2.0 * 30.0 + 4.0 * 10.0,
+    differing: F64(differing) / 100.0,
+    divergence: F64(divergence) / 100.0,
+    family_ratios: [0.3, 0.0, 0.1],
+  }.peak_sizes()
+
+  var words = 0.0
+  for index, size in sizes { words += F64(index + 1) * size }
+  expect is_close(words, 200.0 * F64(ploidy))
+}
