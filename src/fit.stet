@@ -2,14 +2,14 @@
 import ./histogram { Histogram }
 import ./landmarks { Landmarks }
 import ./least_squares { Parameter }
-import ./peaks { Genome, Peaks }
+import ./peaks { Genome, Peaks, Ploidy }
 
 // Neighboring depths are pooled, so that a very deep sample takes no longer than this many points.
 const max_points = 1000
 
 // In a repeat with hundreds of copies, a change seldom makes a word that no other copy has. So only
-// repeats up to this multiple of the summit's depth add words to the one-copy peak.
-const max_varying_multiple = 100
+// repeats up to this multiple of the summit's depth, for each set, add words to the one-copy peak.
+const max_varying_multiple = 50
 
 // Enough to fill the fitted range, even when the depth is a quarter of the summit's.
 const largest_diploid_family = 10
@@ -41,13 +41,19 @@ data Point { depth: F64, words: F64, is_before_valley: Bool }
 
 // The part of a histogram that's fitted. Every fit uses the same one, so that they can be compared.
 pub type Window {
+  pub readonly ploidy: Ploidy,
   points: List<Point>,
   peak_words: F64,
   varying_occurrences: F64,
   max_differing: F64,  // The largest share of words that a fit may have differ between the copies.
 }
 
-pub fn Window.new(input: Histogram, marks: Landmarks, max_differing: F64 = 1.0) -> Window {
+pub fn Window.new(
+  input: Histogram,
+  marks: Landmarks,
+  max_differing: F64 = 1.0,
+  ploidy: Ploidy = 2,
+) -> Window {
   first = max(marks.spike, marks.valley.ceil_div(2))
   span = marks.peaks_end - first + 1
 
@@ -63,8 +69,9 @@ pub fn Window.new(input: Histogram, marks: Landmarks, max_differing: F64 = 1.0) 
     }
   })
 
-  varying_end = Int(min(i128(marks.summit) * max_varying_multiple, Int.max_value()))
+  varying_end = Int(min(i128(marks.summit) * ploidy * max_varying_multiple, Int.max_value()))
   Window {
+    ploidy,
     points,
     peak_words: F64(input.words_between(marks.valley, marks.peaks_end)),
     varying_occurrences: F64(input.occurrences_between(marks.valley, varying_end)),
@@ -74,12 +81,13 @@ pub fn Window.new(input: Histogram, marks: Landmarks, max_differing: F64 = 1.0) 
 
 // The best fit whose depth for one copy is within a factor of `leeway` of `copy_depth`.
 pub fn Window.fit_near(self, copy_depth: F64, leeway: F64, makeup: Makeup = :ordinary) -> Fit {
-  parameters = Unknown.all.map(unknown => @parameter(unknown, copy_depth, leeway, makeup))
+  unknowns = @unknowns(copy_depth)
+  parameters = unknowns.map(unknown => @parameter(unknown, copy_depth, leeway, makeup))
 
   // The chances take most of the time, and most of the search's trials leave them as they were.
   var form = [0.0; 3], chances = List<List<F64>>()
   solution = least_squares.minimize(parameters, values => {
-    curve = @curve_from(unknown => values[Int(unknown)])
+    curve = @curve_from(unknowns, values)
     if curve.peaks.form() != form {
       form = curve.peaks.form()
       chances = @points.map(point => curve.peaks.chances_at(point.depth))
@@ -91,27 +99,56 @@ pub fn Window.fit_near(self, copy_depth: F64, leeway: F64, makeup: Makeup = :ord
     })
   })
 
-  best = @curve_from(unknown => solution.values[Int(unknown)])
+  best = @curve_from(unknowns, solution.values)
   Fit { curve: best, makeup, misfit: @misfit(best) }
 }
 
 // Anscombe's transform gives every count about the same noise, so the tallest don't decide alone.
 fn even_noise(words: F64) -> F64 { (words + 0.375).sqrt() }
 
-// What the search varies. Each is a field of a Curve, or its logarithm.
+// What the search varies. Most are a field of a Curve, or its logarithm.
 type Unknown =
   | ln_copy_depth
   | overdispersion
   | bias
   | ln_unique_length
   | differing
-  | pairs
-  | triples
-  | quadruples
-  | larger_families
+  | divergence
+  | varying_share  // Of a polyploid's repeats, those in which a change makes a new word.
+  | family_ratio(Int)
   | ln_spike_height
   | spike_power
   | spike_rate
+
+// A value for each unknown.
+data Trial { unknowns: [Unknown], values: [F64] }
+
+fn Trial.value(self, unknown: Unknown) -> F64 {
+  at = @unknowns.find(unknown) else panic("the search varies it")
+  @values[at]
+}
+
+// A polyploid's window may span over a dozen sizes of family, so each has its own ratio. A
+// diploid's families of five or more share one.
+fn Window.unknowns(self, copy_depth: F64) -> List<Unknown> {
+  var unknowns: List<Unknown> = [
+    :ln_copy_depth,
+    :overdispersion,
+    :bias,
+    :ln_unique_length,
+    :differing,
+  ]
+  if @ploidy > 2 { unknowns += [:divergence, :varying_share] }
+  largest = if @ploidy > 2 { @largest_family(copy_depth) } else { 5 }
+  for places in 2..=largest { unknowns.push(:family_ratio(places)) }
+  unknowns + [:ln_spike_height, :spike_power, :spike_rate]
+}
+
+// Families that are just past the window's end still have words in it.
+fn Window.largest_family(self, copy_depth: F64) -> Int {
+  places = @points[@points.size - 1].depth / (F64(@ploidy) * copy_depth)
+  (places.ceil().to_int() else panic("the depth is near the summit's")) + 2
+}
 
 fn Window.parameter(
   self,
@@ -126,9 +163,9 @@ fn Window.parameter(
     :bias => Parameter { start: 0.005, low: 0.0, high: 0.25 }
     :ln_unique_length => logarithm_near(@peak_words / 2.0, 100.0)
     :differing => Parameter { start: 0.2 * @max_differing, low: 0.0, high: @max_differing }
-    :pairs | :triples | :quadruples | :larger_families => {
-      Parameter { start: 0.05, low: 0.0, high: makeup.max_family_ratio }
-    }
+    :divergence => Parameter { start: 0.1, low: 0.0, high: 1.0 }
+    :varying_share => Parameter { start: 1.0, low: 0.0, high: 1.0 }
+    :family_ratio(_) => Parameter { start: 0.05, low: 0.0, high: makeup.max_family_ratio }
     :ln_spike_height => logarithm_near(@points[0].words + 1.0, 1000.0)
     :spike_power => Parameter { start: 3.0, low: 1.0, high: 30.0 }
     :spike_rate => Parameter { start: 0.0, low: 0.0, high: 10.0 }
@@ -139,32 +176,49 @@ fn logarithm_near(start: F64, leeway: F64) -> Parameter {
   Parameter { start: start.ln(), low: (start / leeway).ln(), high: (start * leeway).ln() }
 }
 
-fn Window.curve_from(self, value: fn(Unknown) -> F64) -> Curve {
-  copy_depth = value(:ln_copy_depth).exp()
-  unique_length = value(:ln_unique_length).exp()
-  genome = Genome {
-    unique_length,
-    repeated_length: max(@varying_occurrences / (2.0 * copy_depth) - unique_length, 0.0),
-    differing: value(:differing),
-    family_ratios: [value(:pairs), value(:triples), value(:quadruples)]
-      + List.filled(largest_diploid_family - 4, value(:larger_families)),
-  }
-
+fn Window.curve_from(self, unknowns: [Unknown], values: [F64]) -> Curve {
+  trial = Trial { unknowns, values }
+  copy_depth = trial.value(:ln_copy_depth).exp()
+  genome = @genome_from(trial, copy_depth)
   Curve {
     genome,
     peaks: Peaks {
       copy_depth,
       sizes: genome.peak_sizes(),
-      overdispersion: value(:overdispersion),
-      bias: value(:bias),
+      overdispersion: trial.value(:overdispersion),
+      bias: trial.value(:bias),
     },
     spike: Spike {
       start: @points[0].depth,
-      height: value(:ln_spike_height).exp(),
-      power: value(:spike_power),
-      rate: value(:spike_rate),
+      height: trial.value(:ln_spike_height).exp(),
+      power: trial.value(:spike_power),
+      rate: trial.value(:spike_rate),
     },
   }
+}
+
+fn Window.genome_from(self, trial: Trial, copy_depth: F64) -> Genome {
+  unique_length = trial.value(:ln_unique_length).exp()
+  var genome = Genome {
+    ploidy: @ploidy,
+    unique_length,
+    repeated_length: max(@varying_occurrences / (F64(@ploidy) * copy_depth) - unique_length, 0.0),
+    differing: trial.value(:differing),
+    family_ratios: [],
+  }
+
+  for at, unknown in trial.unknowns {
+    if unknown is :family_ratio(_) { genome.family_ratios.push(trial.values[at]) }
+  }
+
+  if @ploidy == 2 {
+    genome.family_ratios.grow_to(largest_diploid_family - 1, trial.value(:family_ratio(5)))
+  } else {
+    genome.divergence = trial.value(:divergence)
+    genome.repeated_length *= trial.value(:varying_share)
+  }
+
+  genome
 }
 
 fn Window.misfit(self, curve: Curve) -> Misfit {

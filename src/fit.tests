@@ -26,3 +26,15 @@ test "a genome that was once tripled, like a cabbage's, fits at its true depth" 
   fit = window_of(samples.ideal(20.0, [0.0, 1e8, 0.0, 5e6, 0.0, 2e7])).fit_near(20.0, 1.4)
   expect fit.misfit < 20
 }
+
+test "a polyploid's fit finds how much its copies differ, within pairs and between them" {
+  ploidy: Ploidy = each(3..=6)
+  plant = samples.Polyploid { ploidy, copy_depth: 20.0, within_pairs: 0.01, between_pairs: 0.03 }
+  input = histogram.parse(plant.histogram())
+  fit = Window(input, landmarks.find(input, ploidy), ploidy: ploidy).fit_near(19.0, 1.4)
+  expect (fit.curve.peaks.copy_depth - 20.0).abs() < 0.05
+  expect (fit.curve.genome.unique_length / 7e7 - 1.0).abs() < 0.01
+  expect (fit.curve.genome.differing - 0.190).abs() < 0.01
+  expect (fit.curve.genome.divergence - 0.349).abs() < 0.01
+  expect fit.misfit < 20
+}

@@ -1,5 +1,6 @@
 // Finds the valley after the error spike and the tallest peak beyond it, before anything is fitted.
 import ./histogram { Count, Histogram }
+import ./peaks { Ploidy }
 
 // Some counters drop most of the words that were seen once or twice, which moves the spike's top.
 const deepest_spike_top = 3
@@ -43,15 +44,15 @@ spec fn median(input: Histogram, depth: Int) -> Int {
   max(min(left, right), min(max(left, right), input.stated_words(depth)))
 }
 
-pub fn find(input: Histogram) -> Landmarks {
+pub fn find(input: Histogram, ploidy: Ploidy = 2) -> Landmarks {
   claim if succeeds { is_valley(input, result) }
 
   spike = find_spike(input)
-  if spike <= deepest_spike_top { return find_after(input, spike) }
+  if spike <= deepest_spike_top { return find_after(input, spike, ploidy) }
 
   // A histogram that starts deeper may start on one of the genome's peaks. Its first row is the
   // spike's foot only if there's a peak far beyond it.
-  marks = find_after(input, spike) catch reason {
+  marks = find_after(input, spike, ploidy) catch reason {
     fail if reason is :cut_off { reason } else { NoPeak.no_spike }
   }
 
@@ -59,7 +60,7 @@ pub fn find(input: Histogram) -> Landmarks {
   marks
 }
 
-fn find_after(input: Histogram, spike: Int) -> Landmarks {
+fn find_after(input: Histogram, spike: Int, ploidy: Ploidy) -> Landmarks {
   claim if succeeds { is_valley(input, result) }
 
   valley = find_valley(input, spike) else fail NoPeak.no_valley
@@ -68,7 +69,7 @@ fn find_after(input: Histogram, spike: Int) -> Landmarks {
   summit = find_summit(input, valley) else fail NoPeak.no_valley
   if is_capped(input) and not falls_by_half(input, summit) { fail NoPeak.cut_off }
 
-  peaks_end = find_peaks_end(input, summit)
+  peaks_end = find_peaks_end(input, summit, ploidy)
   if is_minor_peak(input, valley, peaks_end) { fail NoPeak.minor_peak }
 
   Landmarks { spike, valley, summit, peaks_end }
@@ -149,10 +150,11 @@ fn falls_by_half(input: Histogram, summit: Int) -> Bool {
   input.rows.any(row => summit < row.depth < input.last_row().depth and row.words <= half)
 }
 
-// The summit may be the one-copy peak, so 4.5 times its depth takes in at least four peaks.
-fn find_peaks_end(input: Histogram, summit: Int) -> Int {
+// The summit may be the one-copy peak, so this takes in the words that are in up to two places on
+// every copy. For a diploid, it's 4.5 times the summit's depth.
+fn find_peaks_end(input: Histogram, summit: Int, ploidy: Ploidy) -> Int {
   last_trusted = if is_capped(input) { input.last_row().depth - 1 } else { Int.max_value() }
-  Int(min(i128(summit) * 9 / 2, last_trusted))
+  Int(min(i128(summit) * ploidy * 9 / 4, last_trusted))
 }
 
 // In a shallow sample the genome is still inside the spike, and the first peak is the chloroplast's

@@ -111,3 +111,9 @@ test "a capped histogram needs its peak to fall by half before the last row" {
   expect find(from_counts(up_to_cap + [401, 17])) fails NoPeak.cut_off
   expect find(from_counts(up_to_cap + [401, 16])).peaks_end == 31
 }
+
+test "a polyploid's later peaks count against the spike too" {
+  input = histogram.parse("1 200000\n{small_peak}\n66 500\n67 5")
+  expect find(input) fails NoPeak.minor_peak
+  expect find(input, 6) == Landmarks { spike: 1, valley: 2, summit: 10, peaks_end: 135 }
+}

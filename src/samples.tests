@@ -44,6 +44,81 @@ pub fn inbred(depth: F64, share: F64, places: Int, differing: F64) -> Text {
   ideal(depth / 2.0, sizes)
 }
 
+// A plant with 100 million bases in each set. Its copies come in pairs, and an odd one is alone.
+pub data Polyploid {
+  ploidy: Int,
+  copy_depth: F64,
+  within_pairs: F64,  // The share of bases that differ.
+  between_pairs: F64,
+  repeated_share: F64 = 0.3,
+  families: List<Int> = [2, 2, 3, 4],  // Each of these numbers of places has an equal part of that.
+}
+
+pub fn Polyploid.differing_bases(self) -> F64 {
+  var shares = List<F64>()
+  for first in 0..@ploidy {
+    for second in 0..first {
+      shares.push(if first / 2 == second / 2 { @within_pairs } else { @between_pairs })
+    }
+  }
+
+  shares.sum() / F64(shares.size)
+}
+
+pub fn Polyploid.histogram(self) -> Text { ideal(@copy_depth, @sizes()) }
+
+// The distinct words that have one copy, two copies and so on.
+pub fn Polyploid.sizes(self) -> List<F64> {
+  var sizes = List.filled(@ploidy * (@families.max() else 1) + 1, 0.0)
+  var kept_chances = List.filled(@ploidy + 1, 0.0)
+  in_copy = 1.0 - (1.0 - @within_pairs).pow(F64(word_length) / 2.0)
+  in_pair = 1.0 - (1.0 - @between_pairs).pow(F64(word_length) / 2.0) / (1.0 - in_copy)
+
+  // This goes through every choice of the pairs, and then the copies, in which a word changes.
+  pairs = @ploidy.ceil_div(2)
+  for changes in 0..1 << (pairs + @ploidy) {
+    changed = List.filled_by(pairs + @ploidy, bit => ((changes >> bit) & 1) == 1)
+    var chance = 1.0, copies = Map<Text, Int>()
+    for at, has_changed in changed {
+      rate = if at < pairs { in_pair } else { in_copy }
+      chance *= if has_changed { rate } else { 1.0 - rate }
+    }
+
+    for at in 0..@ploidy {
+      inherited = if changed[at / 2] { "pair {at / 2}" } else { "first" }
+      copies.increment(if changed[pairs + at] { "copy {at}" } else { inherited })
+    }
+
+    kept_chances[copies.swap_remove("first") else 0] += chance
+    for _, count in copies { sizes[count] += 1e8 * chance }
+  }
+
+  add_families(edit sizes, 1e8 * (1.0 - @repeated_share), 1, kept_chances)
+  for places in @families {
+    add_families(
+      edit sizes,
+      1e8 * @repeated_share / F64(@families.size * places),
+      places,
+      kept_chances,
+    )
+  }
+
+  sizes[1..]
+}
+
+fn add_families(edit sizes: [F64], families: F64, places: Int, kept_chances: [F64]) {
+  var by_copies = Map.of_pairs([(0, families)])
+  for _ in 0..places {
+    for copies, words in replace(edit by_copies, Map()) {
+      for kept, chance in kept_chances {
+        by_copies.get_or_insert(copies + kept, 0.0) += words * chance
+      }
+    }
+  }
+
+  for copies, words in by_copies { sizes[copies] += words }
+}
+
 // A plant of 500 million bases that's read too thinly to have a peak, and its chloroplast of
 // 130,000, which has a share of the occurrences.
 pub fn skim(depth: F64, chloroplast_share: F64) -> Text {
