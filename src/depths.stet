@@ -1,13 +1,13 @@
-// Decides which depths explain a histogram. Peaks at 40 and 80 may be words with one and two
-// copies, at a depth of 40 each, or words with two and four copies at a depth of 20.
+// Decides which depths explain a diploid's histogram. Peaks at 40 and 80 may be words with one and
+// two copies, at a depth of 40 each, or words with two and four copies at a depth of 20.
 import ./fit { Fit, Window }
 
 // Two searches with this leeway, a factor of two apart, leave no depth between them untried.
 const search_leeway = 1.42
-const rival_leeway = 1.05
+pub const rival_leeway = 1.05
 
 // An ordinary fit to a duplicated genome misses its depth by a few percent.
-const duplicated_leeway = 1.1
+pub const duplicated_leeway = 1.1
 
 // An inbred line's tallest peak is of words in one to four places, if a tenth of it is unique. When
 // the first two peaks are wide, they merge into one whose top is between them.
@@ -94,6 +94,6 @@ pub fn keep_plausible(fits: [Fit; 3]) -> List<Fit> {
 
 // With millions of words, a test of significance would tell any two fits apart by flaws that the
 // model has anyway. So the margin is a quarter of the best misfit, and one percentage point more.
-fn is_about_as_good(misfit: fit.Misfit, best: fit.Misfit) -> Bool {
+pub fn is_about_as_good(misfit: fit.Misfit, best: fit.Misfit) -> Bool {
   misfit <= best + best / 4 + 100
 }

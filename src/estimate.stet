@@ -4,9 +4,8 @@ import ./fit { Fit, Makeup, Misfit, Window }
 import ./histogram { Histogram, Row }
 import ./landmarks { Landmarks, NoPeak }
 import ./ledger { Ledger }
-
-// Below this share of words in common, the two-copy peak is too small to measure.
-const min_shared_words = 0.01
+import ./peaks { Ploidy, min_shared_words }
+import ./readings
 
 // The share of bases in which an inbred line's copies may differ.
 const max_inbred_differing = 0.001
@@ -29,15 +28,20 @@ pub spec fn adds_up_to(parts: Ledger, total: Int) -> Bool {
   parts.errors + parts.peaks + parts.tail == total and parts.total == total
 }
 
-spec fn describes(one: Interpretation, fitted: Fit) -> Bool {
+spec fn describes(one: Interpretation, fitted: Fit, ploidy: Ploidy) -> Bool {
   one.misfit == fitted.misfit
     and one.makeup == fitted.makeup
-    and identical(one.depth, (2.0 * fitted.curve.peaks.copy_depth).round_to(1))
+    and identical(one.depth, (F64(ploidy) * fitted.curve.peaks.copy_depth).round_to(1))
 }
 
-pub fn from_histogram(input: Histogram, word_length: Int, is_inbred: Bool = false) -> Estimate {
+pub fn from_histogram(
+  input: Histogram,
+  word_length: Int,
+  is_inbred: Bool = false,
+  ploidy: Ploidy = 2,
+) -> Estimate {
   claim if result is :sized(found, _) { landmarks.is_valley(input, found) }
-  claim (result is :sized(_, _)) == (landmarks.find(input) succeeds)
+  claim (result is :sized(_, _)) == (landmarks.find(input, ploidy) succeeds)
   claim if result is :sized(marks, found) {
     not found.is_empty() and every one in found {
       adds_up_to(one.ledger, input.total)
@@ -50,11 +54,18 @@ pub fn from_histogram(input: Histogram, word_length: Int, is_inbred: Bool = fals
   }
 
   // Each plausible fit has an interpretation, and no other fit has one.
-  claim if result is :sized(marks, found) {
+  claim if ploidy == 2 and result is :sized(marks, found) {
     allowed = max_differing_words(word_length, is_inbred)
     tried = depths.candidates(Window(input, marks, allowed), marks.summit, is_inbred)
     plausible = tried.filter(fitted => depths.is_plausible(fitted, tried))
-    found.size == plausible.size and every at, one in found { describes(one, plausible[at]) }
+    found.size == plausible.size and every at, one in found { describes(one, plausible[at], 2) }
+  }
+
+  claim if ploidy > 2 and result is :sized(_, found) {
+    marks = landmarks.find(input, ploidy)
+    window = Window(input, marks, max_differing_words(word_length, is_inbred), ploidy)
+    chosen = readings.choose(readings.candidates(window, marks.summit), word_length)
+    found.size == chosen.size and every at, one in found { describes(one, chosen[at], ploidy) }
   }
 
   // An inbred line's copies never differ by more than 0.1%, apart from a float's rounding.
@@ -62,10 +73,15 @@ pub fn from_histogram(input: Histogram, word_length: Int, is_inbred: Bool = fals
     every one in found { one.differing_bases is some(share) and share <= 0.001000001 }
   }
 
-  marks = landmarks.find(input) catch reason { return :no_size(reason) }
-  window = Window(input, marks, max_differing_words(word_length, is_inbred))
-  fits = depths.keep_plausible(depths.candidates(window, marks.summit, is_inbred))
-  found = fits.map(fitted => interpret(input, marks, fitted, word_length))
+  marks = landmarks.find(input, ploidy) catch reason { return :no_size(reason) }
+  window = Window(input, marks, max_differing_words(word_length, is_inbred), ploidy)
+  fits = if ploidy == 2 {
+    depths.keep_plausible(depths.candidates(window, marks.summit, is_inbred))
+  } else {
+    readings.choose(readings.candidates(window, marks.summit), word_length)
+  }
+
+  found = fits.map(fitted => interpret(input, marks, fitted, word_length, ploidy))
   if is_inbred and not found.all(one => one.could_be_inbred()) { panic("a fit left its bounds") }
   :sized(marks, found)
 }
@@ -80,15 +96,21 @@ fn Interpretation.could_be_inbred(self) -> Bool {
   @differing_bases is some(share) and share <= max_inbred_differing + 1e-12
 }
 
-fn interpret(input: Histogram, marks: Landmarks, fitted: Fit, word_length: Int) -> Interpretation {
+fn interpret(
+  input: Histogram,
+  marks: Landmarks,
+  fitted: Fit,
+  word_length: Int,
+  ploidy: Ploidy,
+) -> Interpretation {
   parts = ledger.divide(input, marks.peaks_end, row => expected_errors(row, marks, fitted))
-  depth = 2.0 * fitted.curve.peaks.copy_depth
+  depth = F64(ploidy) * fitted.curve.peaks.copy_depth
   size = F64(parts.peaks + parts.tail) / depth
   Interpretation {
     size,
     // In a genome with no repeats, noise may put the fitted length a little above the counted one.
     repeated_share: max(1.0 - fitted.curve.genome.unique_length / size, 0.0),
-    differing_bases: differing_bases(fitted.curve.genome.differing, word_length),
+    differing_bases: fitted.curve.genome.differing_bases(word_length),
     // Rounded as it's printed, so that a depth shown as 30.0 never misses a target of 30.
     depth: depth.round_to(1),
     makeup: fitted.makeup,
@@ -105,11 +127,4 @@ fn expected_errors(row: Row, marks: Landmarks, fitted: Fit) -> F64 {
   }
 
   if row.depth < marks.summit { fitted.curve.spike.words_at(F64(row.depth)) } else { 0.0 }
-}
-
-// The copies share a word only if all of its bases agree.
-fn differing_bases(differing_words: F64, word_length: Int) -> F64? {
-  shared_words = 1.0 - differing_words
-  if shared_words < min_shared_words { return none }
-  1.0 - shared_words.pow(1.0 / F64(word_length))
 }

@@ -1,8 +1,12 @@
 import ./advice
-import ./samples { Plant, Sequenced }
+import ./samples { Plant, Polyploid, Sequenced }
 
-fn interpretations_of(text: Str, is_inbred: Bool = false) -> List<Interpretation> {
-  match from_histogram(histogram.parse(text), samples.word_length, is_inbred) {
+fn interpretations_of(
+  text: Str,
+  is_inbred: Bool = false,
+  ploidy: Ploidy = 2,
+) -> List<Interpretation> {
+  match from_histogram(histogram.parse(text), samples.word_length, is_inbred, ploidy) {
     :sized(_, found) => found
     :no_size(_) => []
   }
@@ -149,11 +153,6 @@ test "half the depth means twice the size" {
   expect whole.differing_bases is none
 }
 
-test "the differing bases can be told until the copies share under 1% of their words" {
-  expect differing_bases(0.989, 21) is some(share) and is_within(0.001, share, 0.1933)
-  expect differing_bases(0.991, 21) is none
-}
-
 test "a plant with no repeats never gets a share below zero" {
   found = interpretations_of(samples.ideal(each(7.5, 12.0, 20.0, 50.0), [4e7, 8e7]))
   expect found.size == 1 and 0.0 <= found[0].repeated_share < 0.001
@@ -218,4 +217,20 @@ test "a histogram of any shape gives sane figures, or none" (plateaus: [Plateau;
     expect 0.0 <= found.repeated_share <= 1.0
     if found.differing_bases is some(share) { expect 0.0 <= share <= 1.0 }
   }
+}
+
+test "a polyploid gets one set's figures, whichever of its peaks is the tallest" {
+  set_time_limit(120s)
+  (ploidy, within_pairs, between_pairs, tallest) =
+    each((3, 0.002, 0.002, 3), (4, 0.0, 0.03, 2), (5, 0.01, 0.03, 1), (6, 0.002, 0.002, 6))
+
+  plant = Polyploid { ploidy, copy_depth: 15.0, within_pairs, between_pairs }
+  :sized(marks, found) = from_histogram(histogram.parse(plant.histogram()), 21, ploidy: ploidy)
+    else panic("expected a size")
+
+  expect (marks.summit - 15 * tallest).abs() <= 2
+  right = found.first_where(one => is_within(0.01, one.size, 1e8)) else panic("no true size")
+  expect is_within(0.01, right.depth, 15.0 * F64(ploidy))
+  expect (right.repeated_share - 0.3).abs() < 0.03
+  expect right.differing_bases is some(share) and is_within(0.05, share, plant.differing_bases())
 }

@@ -1,6 +1,9 @@
 // The histogram that a genome should give. A word that the plant has n copies of falls in a
 // negative binomial peak at n times the depth of one copy.
 
+// Below this share of words in common, the two-copy peak is too small to measure.
+pub const min_shared_words = 0.01
+
 // How many sets of chromosomes a plant has.
 pub type Ploidy = Int where 2 <= it <= 6
 
@@ -86,6 +89,21 @@ fn chances_of_sum(first: [F64], second: [F64]) -> List<F64> {
   }
 
   sums
+}
+
+// The average share over every two copies. It's none if some differ too much to measure.
+pub fn Genome.differing_bases(self, word_length: Int) -> F64? {
+  within = try differing_bases(@differing, word_length)
+  between = try differing_bases(@differing + @divergence * (1.0 - @differing), word_length)
+  paired_share = F64(@ploidy / 2) / F64(@ploidy * (@ploidy - 1) / 2)
+  paired_share * within + (1.0 - paired_share) * between
+}
+
+// The copies share a word only if all of its bases agree.
+fn differing_bases(differing_words: F64, word_length: Int) -> F64? {
+  shared_words = 1.0 - differing_words
+  if shared_words < min_shared_words { return none }
+  1.0 - shared_words.pow(1.0 / F64(word_length))
 }
 
 pub fn Genome.is_mostly_paired(self) -> Bool { 2.0 * @families_of(2) > @unique_length }

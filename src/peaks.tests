@@ -82,3 +82,8 @@ test "the peaks hold every base of every set once" (
   for index, size in sizes { words += F64(index + 1) * size }
   expect is_close(words, 200.0 * F64(ploidy))
 }
+
+test "the differing bases can be told until the copies share under 1% of their words" {
+  expect differing_bases(0.989, 21) is some(share) and (share / 0.1933 - 1.0).abs() <= 0.001
+  expect differing_bases(0.991, 21) is none
+}
