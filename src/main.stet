@@ -4,7 +4,10 @@ import io
 import system
 import ./estimate
 import ./histogram
+import ./peaks { Ploidy }
 import ./report
+
+const default_depth_per_set = 15
 
 type Positive = Int where it >= 1
 
@@ -13,12 +16,17 @@ type Positive = Int where it >= 1
 // often.
 data Options {
   file: cli.FileOrDash?,
-  word_length: Positive = 21,   // the length of the words that were counted
-  target_depth: Positive = 30,  // the word depth that counts as enough
-  inbred: Bool,                 // the plant's chromosome copies differ in at most 0.1% of bases
+  word_length: Positive = 21,  // the length of the words that were counted
+  ploidy: Ploidy = 2,  // how many chromosome sets the plant has
+  target_depth: Positive?,  // the word depth that counts as enough (15 times the ploidy by default)
+  inbred: Bool,  // the plant's chromosome copies differ in at most 0.1% of bases
 }
+  where ploidy == 2 or not inbred,
+    "--inbred can't go with --ploidy above 2. Size an inbred polyploid, such as wheat, with --inbred alone"
 
 Options is cli.Cli { file as "FILE", word_length as "-k --word-length" }
+
+fn Options.target(self) -> Int { @target_depth else (default_depth_per_set * @ploidy) }
 
 const exit_no_size: u8 = 1
 const exit_bad_input: u8 = 2
@@ -30,8 +38,8 @@ fn report_error(exit_code: u8, message: Str) -> u8 {
 
 // Only for main's claim.
 fn report_on(input: histogram.Histogram, options: Options) -> Text {
-  outcome = estimate.from_histogram(input, options.word_length, options.inbred)
-  report.write(input, outcome, options.word_length, options.target_depth)
+  outcome = estimate.from_histogram(input, options.word_length, options.inbred, options.ploidy)
+  report.write(input, outcome, options.word_length, options.target(), options.ploidy)
 }
 
 fn main() -> u8 {
@@ -59,8 +67,9 @@ fn main() -> u8 {
     return report_error(exit_bad_input, e.message())
   }
 
-  outcome = estimate.from_histogram(input, options.word_length, options.inbred)
-  io.write_stdout(report.write(input, outcome, options.word_length, options.target_depth)) catch e {
+  outcome = estimate.from_histogram(input, options.word_length, options.inbred, options.ploidy)
+  text = report.write(input, outcome, options.word_length, options.target(), options.ploidy)
+  io.write_stdout(text) catch e {
     return report_error(exit_output_lost, "the output is incomplete: {e}")
   }
 

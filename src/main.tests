@@ -257,9 +257,13 @@ test "a contaminant's depth isn't used to ask for more reads" with scenarios {
 }
 
 test "with misread repeats, the depth can be enough but isn't said to fall short" with scenarios {
-  (target, verdict) = each(
-    (40, "not needed. The reads reach the target word depth of 40x"),
-    (41, "unknown. The peak may not be the plant's own, so check the sample first"),
+  (arguments, verdict) = each(
+    ("--ploidy 2", "not needed. The reads reach the target word depth of 30x"),
+    ("--target-depth 40", "not needed. The reads reach the target word depth of 40x"),
+    (
+      "--target-depth 41",
+      "unknown. The peak may not be the plant's own, so check the sample first",
+    ),
   )
 
   stdout = """
@@ -284,7 +288,7 @@ test "with misread repeats, the depth can be enough but isn't said to fall short
 
   input = outbred() + "8000 1500000\n9000 1\n"
   with_tool(() => {
-    expect run_command("--target-depth {target}", input: input) == CommandResult { stdout }
+    expect run_command(arguments, input: input) == CommandResult { stdout }
   })
 }
 
@@ -407,5 +411,55 @@ test "without --inbred, the same line passes for an outbred plant of half the si
 
   with_tool(() => {
     expect run_command("", input: duplicated_inbred) == CommandResult { stdout }
+  })
+}
+
+test "a ploidy outside 2 to 6 is refused" with scenarios {
+  ploidy = each("7", "1", "0", "-4", "3.5", "four")
+  with_tool(() => {
+    run = run_command("--ploidy {ploidy}", input: "1 900\n2 80\n3 7\n")
+    expect run.exit_code == 2 and run.stdout == "" and run.stderr.contains("--ploidy")
+  })
+}
+
+test "an inbred polyploid is to be sized with --inbred alone" with scenarios {
+  ploidy = each(3..=6)
+  with_tool(() => {
+    run = run_command("--ploidy {ploidy} --inbred", input: "1 900\n2 80\n3 7\n")
+    expect run.exit_code == 2 and run.stdout == ""
+    expect run.stderr.contains("an inbred polyploid, such as wheat, with --inbred alone")
+  })
+}
+
+test "a ploidy of 2 is the default, with or without --inbred" with scenarios {
+  arguments = each("", "--inbred")
+  with_tool(() => {
+    expect run_command("--ploidy 2 {arguments}", input: inbred)
+      == run_command(arguments, input: inbred)
+  })
+}
+
+test "a polyploid with no valley gets no size" with scenarios {
+  stdout = """
+    No size is given: there is no valley after the error spike.
+
+    Word occurrences: 1,081
+
+    More sequencing: needed, to bring the genome's peak clear of the errors.
+
+    """
+
+  with_tool(() => {
+    run = run_command("--ploidy 5", input: "1 900\n2 80\n3 7\n")
+    expect run == CommandResult { exit_code: 1, stdout }
+  })
+}
+
+test "the target is 15x for each set, and one that's given isn't scaled" with scenarios {
+  plant = samples.Polyploid { ploidy: 3, copy_depth: 14.0, within_pairs: 0.01, between_pairs: 0.01 }
+  with_tool(() => {
+    expect not report_for(plant.histogram(), "--ploidy 3").contains("not needed")
+    expect report_for(plant.histogram(), "--ploidy 3 --target-depth 30")
+      .ends_with("not needed. The reads reach the target word depth of 30x.")
   })
 }

@@ -4,9 +4,16 @@ import ./advice { Advice }
 import ./estimate { Estimate, Interpretation }
 import ./histogram { Histogram }
 import ./landmarks { Landmarks, NoPeak }
+import ./peaks { Ploidy }
 import ./warnings { Warning }
 
-pub fn write(input: Histogram, outcome: Estimate, word_length: Int, target_depth: Int) -> Text {
+pub fn write(
+  input: Histogram,
+  outcome: Estimate,
+  word_length: Int,
+  target_depth: Int,
+  ploidy: Ploidy = 2,
+) -> Text {
   // A size that's too small for a plant never comes with "not needed".
   claim before describe(advised, _) {
     if outcome is :sized(_, found) and every one in found { one.size < 5e7 } {
@@ -28,7 +35,7 @@ pub fn write(input: Histogram, outcome: Estimate, word_length: Int, target_depth
 
   paragraphs = match outcome {
     :no_size(reason) => without_size(input, reason)
-    :sized(marks, found) => with_size(input, marks, found, doubts)
+    :sized(marks, found) => with_size(input, marks, found, doubts, ploidy)
   }
 
   verdict = describe(advice.advise(outcome, doubts, F64(target_depth)), target_depth)
@@ -71,28 +78,35 @@ fn with_size(
   marks: Landmarks,
   found: [Interpretation],
   doubts: [Warning],
+  ploidy: Ploidy,
 ) -> List<Text> {
   var paragraphs = List<Text>()
-  if found.size > 1 {
+  if found.size > 1 and ploidy > 2 {
+    paragraphs.push("""
+      More than one depth fits about as well, and the histogram can't choose between
+      these interpretations.
+      """)
+  } else if found.size > 1 {
     paragraphs.push("""
       Halving the depth fits about as well or better, and the histogram can't choose between
       these interpretations. An inbred line points to the one whose copies differ least.
       """)
   }
 
-  paragraphs.push(figures(marks, found))
+  paragraphs.push(figures(marks, found, ploidy))
   for warning in doubts {
     invariant every shown: Warning {
       if warn_of(warning: shown) called { doubts.has(shown) }
     }
 
-    paragraphs.push("Warning: {warn_of(warning, input)}")
+    paragraphs.push("Warning: {warn_of(warning, input, ploidy)}")
   }
 
   paragraphs
 }
 
-fn warn_of(warning: Warning, input: Histogram) -> Text {
+fn warn_of(warning: Warning, input: Histogram, ploidy: Ploidy) -> Text {
+  assumption = if ploidy == 2 { "be diploid" } else { "have {ploidy} chromosome sets" }
   match warning {
     :capped => """
       the histogram seems capped at {input.last_row().depth.with_commas()}, so the size and the repeated
@@ -101,7 +115,7 @@ fn warn_of(warning: Warning, input: Histogram) -> Text {
       """
     :poor_fit => """
       the peaks fit poorly, so don't rely on these figures. The plant may not
-      be diploid, or the sample may be contaminated.
+      {assumption}, or the sample may be contaminated.
       """
     :duplicated => """
       an interpretation has most of the genome duplicated. The plant may be a
@@ -123,15 +137,15 @@ fn warn_of(warning: Warning, input: Histogram) -> Text {
 }
 
 // A table with a column for each interpretation.
-fn figures(marks: Landmarks, found: [Interpretation]) -> Text {
+fn figures(marks: Landmarks, found: [Interpretation], ploidy: Ploidy) -> Text {
   var rows: List<List<Text>> = [
-    row("Genome size (bases)", found, one => one.size.to_fixed(0).with_commas()),
+    row("Genome size (bases)", found, one => printed_size(one).with_commas()),
     row("Repeated share", found, one => percent(one.repeated_share, 1)),
     row("Bases differing between copies", found, one => {
       one.differing_bases.map(share => percent(share, 2)) else "too many to tell"
     }),
     row("Word depth", found, one => "{one.depth.to_fixed(1)}x"),
-    row("  per chromosome copy", found, one => "{(one.depth / 2.0).to_fixed(1)}x"),
+    row("  per chromosome copy", found, one => "{(one.depth / F64(ploidy)).to_fixed(1)}x"),
     row("Misfit", found, one => percent(F64(one.misfit) / 10_000.0, 2)),
     [],
     row("Word occurrences", found, one => one.ledger.total.with_commas()),
@@ -140,11 +154,23 @@ fn figures(marks: Landmarks, found: [Interpretation]) -> Text {
     row("  high tail (above {marks.peaks_end})", found, one => one.ledger.tail.with_commas()),
   ]
 
+  if ploidy > 2 {
+    rows.insert(
+      1,
+      row("  all {ploidy} sets", found, one => "{i128(printed_size(one)) * ploidy}".with_commas()),
+    )
+  }
+
   if found.size > 1 {
     rows.insert(0, [""] + List.filled_by(found.size, index => "Interpretation {index + 1}"))
   }
 
   unicode.format_table(rows, [:left] + List.filled(found.size, unicode.Align.right)).trim_end()
+}
+
+fn printed_size(one: Interpretation) -> Int {
+  one.size.to_fixed(0).to_int()
+    else panic("the word depth is above 1, so the size is below the total")
 }
 
 fn row(label: Text, found: [Interpretation], cell: fn(Interpretation) -> Text) -> List<Text> {

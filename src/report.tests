@@ -90,3 +90,31 @@ test "the last line is firm only as far as the warnings above it allow" (columns
     expect shown.ends_with("check the sample first.\n") == (not is_enough and is_doubted)
   }
 }
+
+test "a polyploid's report has a row for all its sets, and its own wording" {
+  expect write(sample(), :sized(marks, [made_up(30.0, 501), made_up(60.0, 502)]), 21, 60, 4) == """
+    More than one depth fits about as well, and the histogram can't choose between
+    these interpretations.
+
+                                    Interpretation 1  Interpretation 2
+    Genome size (bases)                  173,333,333        86,666,667
+      all 4 sets                         693,333,332       346,666,668
+    Repeated share                             30.0%             60.0%
+    Bases differing between copies             3.00%  too many to tell
+    Word depth                                 30.0x             60.0x
+      per chromosome copy                       7.5x             15.0x
+    Misfit                                     5.01%             5.02%
+
+    Word occurrences                           6,200             6,200
+      errors (valley at 3)                       970               940
+      fitted peaks                             5,030             5,060
+      high tail (above 45)                       200               200
+
+    Warning: the peaks fit poorly, so don't rely on these figures. The plant may not
+    have 4 chromosome sets, or the sample may be contaminated.
+
+    More sequencing: it depends on the interpretation. At the lowest depth, it takes
+    100% more reads to reach the target word depth of 60x.
+
+    """
+}
