@@ -30,7 +30,7 @@ pub fn write(
 
   doubts: List<Warning> = match outcome {
     :no_size(_) => []
-    :sized(marks, found) => warnings.find(input, marks, found, word_length)
+    :sized(marks, found) => warnings.find(input, marks, found, word_length, ploidy)
   }
 
   paragraphs = match outcome {

@@ -2,6 +2,7 @@
 import ./estimate { Interpretation }
 import ./histogram { Histogram }
 import ./landmarks { Landmarks }
+import ./peaks { Ploidy }
 
 // A twentieth of the words at the wrong depth.
 const poor_misfit = 500
@@ -23,6 +24,7 @@ pub fn find(
   marks: Landmarks,
   found: [Interpretation],
   word_length: Int,
+  ploidy: Ploidy = 2,
 ) -> List<Warning> {
   spec last = input.last_row().depth
   claim result.has(:capped) == (input.words_between(last - max(last.isqrt() / 5, 1), last) > 16)
@@ -39,7 +41,7 @@ pub fn find(
   if seems_duplicated(found) { doubts.push(:duplicated) }
   if may_be_misread_repeats(input, marks, word_length) {
     doubts.push(:misread_repeats)
-  } else if has_deeper_peak(input, marks) {
+  } else if has_deeper_peak(input, marks, found, ploidy) {
     doubts.push(:deeper_peak)
   }
 
@@ -74,16 +76,31 @@ fn may_be_misread_repeats(input: Histogram, marks: Landmarks, word_length: Int) 
 // well. But repeats have far fewer words with each doubling of the depth. So this looks for a
 // doubling that has nearly as many as the one before it, and more occurrences than the tallest
 // peak. It needs a tenth of that peak's words too, which a chloroplast or a satellite lacks.
-fn has_deeper_peak(input: Histogram, marks: Landmarks) -> Bool {
+fn has_deeper_peak(
+  input: Histogram,
+  marks: Landmarks,
+  found: [Interpretation],
+  ploidy: Ploidy,
+) -> Bool {
   // The first doubling starts past twice the summit's depth, where the two-copy peak may be.
   var last = marks.summit.checked_mul(5) else return false
+
+  // A polyploid's own peaks reach to its word depth, so it starts a quarter past that too.
+  if ploidy > 2 {
+    for one in found {
+      past_own_peaks = (2.5 * one.depth).ceil().to_int() else return false
+      last = max(last, past_own_peaks)
+    }
+  }
+
   tallest_end = marks.summit * 3 / 2
   tallest_words = input.words_between(marks.valley, tallest_end)
   tallest_occurrences = input.occurrences_between(marks.valley, tallest_end)
   while last / 2 < input.last_row().depth {
     words = input.words_between(last / 2 + 1, last)
     words_before = input.words_between(max(last / 4, tallest_end) + 1, last / 2)
-    if words >= max(words_before - words_before / 10, tallest_words.ceil_div(10))
+    if stands_out(words, words_before, ploidy)
+        and words >= tallest_words.ceil_div(10)
         and input.occurrences_between(last / 2 + 1, last) > tallest_occurrences {
       return true
     }
@@ -92,4 +109,14 @@ fn has_deeper_peak(input: Histogram, marks: Landmarks) -> Bool {
   }
 
   false
+}
+
+// A polyploid's tallest peak may hold so few of its reads that ordinary repeats have more. So there
+// a doubling needs half as many words again as the one before it.
+fn stands_out(words: Int, words_before: Int, ploidy: Ploidy) -> Bool {
+  if ploidy == 2 {
+    words >= words_before - words_before / 10
+  } else {
+    words - words_before >= words_before / 2
+  }
 }
