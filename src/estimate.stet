@@ -64,7 +64,7 @@ pub fn from_histogram(
   claim if ploidy > 2 and result is :sized(_, found) {
     marks = landmarks.find(input, ploidy)
     window = Window(input, marks, max_differing_words(word_length, is_inbred), ploidy)
-    chosen = readings.choose(readings.candidates(window, marks.summit), word_length)
+    chosen = readings.choose(readings.candidates(window, marks.summit, word_length), word_length)
     found.size == chosen.size and every at, one in found { describes(one, chosen[at], ploidy) }
   }
 
@@ -78,7 +78,7 @@ pub fn from_histogram(
   fits = if ploidy == 2 {
     depths.keep_plausible(depths.candidates(window, marks.summit, is_inbred))
   } else {
-    readings.choose(readings.candidates(window, marks.summit), word_length)
+    readings.choose(readings.candidates(window, marks.summit, word_length), word_length)
   }
 
   found = fits.map(fitted => interpret(input, marks, fitted, word_length, ploidy))

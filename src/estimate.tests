@@ -234,3 +234,23 @@ test "a polyploid gets one set's figures, whichever of its peaks is the tallest"
   expect (right.repeated_share - 0.3).abs() < 0.03
   expect right.differing_bases is some(share) and is_within(0.05, share, plant.differing_bases())
 }
+
+fn has_true_column(plant: Polyploid) -> Bool {
+  interpretations_of(plant.histogram(), ploidy: plant.ploidy).any(one => {
+    is_within(0.03, one.size, 1e8)
+      and is_within(0.03, one.depth, plant.copy_depth * F64(plant.ploidy))
+  })
+}
+
+test "a polyploid that's mostly in two places doesn't lose its column" {
+  set_time_limit(120s)
+  (repeated_share, differing) = each((0.7, 0.0), (0.7, 0.01), (0.8, 0.02))
+  expect has_true_column(Polyploid {
+    ploidy: 4,
+    copy_depth: 15.0,
+    within_pairs: differing,
+    between_pairs: differing,
+    repeated_share,
+    families: [2],
+  })
+}

@@ -34,6 +34,9 @@ pub table Makeup | max_family_ratio: F64 {
   duplicated     | 100.0
 }
 
+// A polyploid that's up to 70% repeats has to get its column, even if they're all in two places.
+const max_polyploid_pair_ratio = 0.35 / 0.3
+
 pub data Fit { curve: Curve, makeup: Makeup, misfit: Misfit }
 
 // The mean number of words at a few neighboring depths.
@@ -165,6 +168,9 @@ fn Window.parameter(
     :differing => Parameter { start: 0.2 * @max_differing, low: 0.0, high: @max_differing }
     :divergence => Parameter { start: 0.1, low: 0.0, high: 1.0 }
     :varying_share => Parameter { start: 1.0, low: 0.0, high: 1.0 }
+    :family_ratio(2) if @ploidy > 2 and makeup is :ordinary => {
+      Parameter { start: 0.05, low: 0.0, high: max_polyploid_pair_ratio }
+    }
     :family_ratio(_) => Parameter { start: 0.05, low: 0.0, high: makeup.max_family_ratio }
     :ln_spike_height => logarithm_near(@points[0].words + 1.0, 1000.0)
     :spike_power => Parameter { start: 3.0, low: 1.0, high: 30.0 }

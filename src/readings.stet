@@ -11,15 +11,19 @@ const max_lookalike_differing = 0.001
 const max_polyploid_differing = 0.05
 
 // A fit for each reading and for half the best depth. Two of them may end at the same depth.
-pub fn candidates(window: Window, summit: Int) -> List<Fit> {
+pub fn candidates(window: Window, summit: Int, word_length: Int) -> List<Fit> {
   var fits = fit_readings(window, summit, :ordinary)
 
   // Often not even a perfect fit would be clearly better, so a duplicated one isn't worth trying.
-  can_be_beaten = not fits.any(one => is_about_as_good(one.misfit, 0))
+  // A fit whose copies are alike doesn't settle that, since it may be a duplicated one's lookalike.
+  can_be_beaten = fits.all(one => {
+    not is_about_as_good(one.misfit, 0)
+      or differs_at_most(one, max_lookalike_differing, word_length)
+  })
+
   if can_be_beaten { fits.append(fit_readings(window, summit, :duplicated)) }
 
-  best = fits.min_by(one => one.misfit) else panic("there's a reading of one copy")
-  half = best.curve.peaks.copy_depth / 2.0
+  half = best_of(fits, word_length).curve.peaks.copy_depth / 2.0
   fits.push(window.fit_near(half, depths.rival_leeway))
   if can_be_beaten {
     fits.push(window.fit_near(half, depths.duplicated_leeway, :duplicated))
@@ -36,12 +40,20 @@ fn fit_readings(window: Window, summit: Int, makeup: Makeup) -> List<Fit> {
   })
 }
 
-// The fits that get a column, in order of depth.
+fn best_of(tried: [Fit], word_length: Int) -> Fit {
+  without_lookalikes(tried, word_length).min_by(one => one.misfit) else panic("the deepest stays")
+}
+
+// The fits that get a column, in order of depth. Lookalikes go first, so that they rule nothing
+// out.
 pub fn choose(tried: [Fit], word_length: Int) -> List<Fit> {
-  distinct = keep_distinct(tried.filter(one => is_plausible(one, tried)))
-  shown =
-    distinct.filter(one => not distinct.any(other => is_lookalike(one, other, tried, word_length)))
-  shown.sorted_by(one => one.curve.peaks.copy_depth)
+  rivals = without_lookalikes(tried, word_length)
+  distinct = keep_distinct(rivals.filter(one => is_plausible(one, rivals)))
+  distinct.sorted_by(one => one.curve.peaks.copy_depth)
+}
+
+fn without_lookalikes(tried: [Fit], word_length: Int) -> List<Fit> {
+  tried.filter(one => not tried.any(plant => is_lookalike(one, plant, tried, word_length)))
 }
 
 fn fits_about_as_well(one: Fit, tried: [Fit]) -> Bool {
