@@ -254,3 +254,18 @@ test "a polyploid that's mostly in two places doesn't lose its column" {
     families: [2],
   })
 }
+
+test "a hybrid triploid's deep repeats don't distort its figures" {
+  plant = Polyploid {
+    ploidy: 3,
+    copy_depth: 19.0,
+    within_pairs: 0.0,
+    between_pairs: 0.03,
+    repeated_share: 0.7,
+    families: [10],
+  }
+
+  [found] = interpretations_of(plant.histogram(), ploidy: 3) else panic("expected one column")
+  expect (found.repeated_share - 0.7).abs() < 0.03
+  expect found.differing_bases is some(share) and is_within(0.05, share, 0.02)
+}

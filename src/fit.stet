@@ -11,6 +11,14 @@ const max_points = 1000
 // repeats up to this multiple of the summit's depth, for each set, add words to the one-copy peak.
 const max_varying_multiple = 50
 
+// A polyploid's fit may let fewer of its repeats vary. A triploid's three peaks can't always tell,
+// so this leans toward all of them, about as hard as 0.2% of misplaced words would.
+const varying_share_pull = 0.002
+
+// A polyploid's varying repeats are at most this many times its unique length. Otherwise any lone
+// peak could be the changed words of deep repeats, in a plant with no unique words at all.
+const max_varying_ratio = 9.0
+
 // Enough to fill the fitted range, even when the depth is a quarter of the summit's.
 const largest_diploid_family = 10
 
@@ -96,10 +104,16 @@ pub fn Window.fit_near(self, copy_depth: F64, leeway: F64, makeup: Makeup = :ord
       chances = @points.map(point => curve.peaks.chances_at(point.depth))
     }
 
-    List.filled_by(@points.size, at => {
+    var residuals = List.filled_by(@points.size, at => {
       expected = curve.peaks.words_with(chances[at]) + curve.spike.words_at(@points[at].depth)
       even_noise(expected) - even_noise(@points[at].words)
     })
+
+    if unknowns.find(:varying_share) is some(at) {
+      residuals.push(varying_share_pull * @peak_words.sqrt() * (1.0 - values[at]))
+    }
+
+    residuals
   })
 
   best = @curve_from(unknowns, solution.values)
@@ -221,7 +235,8 @@ fn Window.genome_from(self, trial: Trial, copy_depth: F64) -> Genome {
     genome.family_ratios.grow_to(largest_diploid_family - 1, trial.value(:family_ratio(5)))
   } else {
     genome.divergence = trial.value(:divergence)
-    genome.repeated_length *= trial.value(:varying_share)
+    genome.repeated_length =
+      trial.value(:varying_share) * min(genome.repeated_length, max_varying_ratio * unique_length)
   }
 
   genome

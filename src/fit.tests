@@ -38,3 +38,9 @@ test "a polyploid's fit finds how much its copies differ, within pairs and betwe
   expect (fit.curve.genome.divergence - 0.349).abs() < 0.01
   expect fit.misfit < 20
 }
+
+test "a lone peak isn't explained as the changed words of a polyploid's deep repeats" {
+  input = histogram.parse(samples.ideal(60.0, [3e7]) + "900 5000000\n1000 1\n")
+  fit = Window(input, landmarks.find(input, 4), ploidy: 4).fit_near(60.0, 1.5)
+  expect fit.curve.genome.differing_bases(21) is none
+}
