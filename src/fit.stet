@@ -101,7 +101,7 @@ pub fn Window.fit_near(self, copy_depth: F64, leeway: F64, makeup: Makeup = :ord
     curve = @curve_from(unknowns, values)
     if curve.peaks.form() != form {
       form = curve.peaks.form()
-      chances = @points.map(point => curve.peaks.chances_at(point.depth))
+      chances = curve.peaks.chances_at(@points.map(point => point.depth))
     }
 
     var residuals = List.filled_by(@points.size, at => {

@@ -120,7 +120,7 @@ fn Genome.families_of(self, places: Int) -> F64 {
 }
 
 // How many distinct words the peaks expect at a depth.
-pub fn Peaks.words_at(self, depth: F64) -> F64 { @words_with(@chances_at(depth)) }
+pub fn Peaks.words_at(self, depth: F64) -> F64 { @words_with(@chances_at([depth])[0]) }
 
 pub fn Peaks.words_with(self, chances: [F64]) -> F64 {
   var words = 0.0
@@ -128,19 +128,25 @@ pub fn Peaks.words_with(self, chances: [F64]) -> F64 {
   words
 }
 
-// For each peak, the chance that one of its words is seen this many times.
-pub fn Peaks.chances_at(self, depth: F64) -> List<F64> {
-  ln_factorial = (depth + 1.0).ln_gamma()
-  List.filled_by(@sizes.size, index => {
+// For each depth and then each peak, the chance that one of its words is seen that many times.
+pub fn Peaks.chances_at(self, depths: [F64]) -> List<List<F64>> {
+  ln_factorials = depths.map(depth => (depth + 1.0).ln_gamma())
+  var chances = List.filled(depths.size, List.filled(@sizes.size, 0.0))
+  for index in 0..@sizes.size {
     mean = F64(index + 1) * @copy_depth
     excess = @overdispersion + @bias * mean
     shape = mean / excess
-    ln_ways = (depth + shape).ln_gamma() - shape.ln_gamma() - ln_factorial
-    ln_chance = ln_ways + depth * excess.ln() - (depth + shape) * excess.log1p()
+    (ln_gamma_shape, ln_excess, ln_spread) = (shape.ln_gamma(), excess.ln(), excess.log1p())
+    for at, depth in depths {
+      ln_ways = (depth + shape).ln_gamma() - ln_gamma_shape - ln_factorials[at]
+      ln_chance = ln_ways + depth * ln_excess - (depth + shape) * ln_spread
 
-    // A chance is at most 1, but at depths near 10^17 rounding could make this one overflow.
-    min(ln_chance, 0.0).exp()
-  })
+      // A chance is at most 1, but at depths near 10^17 rounding could make this one overflow.
+      chances[at][index] = min(ln_chance, 0.0).exp()
+    }
+  }
+
+  chances
 }
 
 // All that a peak's chances depend on.
