@@ -73,7 +73,14 @@ pub fn from_histogram(
     every one in found { one.differing_bases is some(share) and share <= 0.001000001 }
   }
 
-  marks = landmarks.find(input, ploidy) catch reason { return :no_size(reason) }
+  // A polyploid's high tail starts beyond 1.5 times each word depth, if any row could be that deep.
+  claim if ploidy > 2 and result is :sized(marks, found) {
+    every one in found {
+      if (1.5 * one.depth + 1.0).floor().to_int() is some(beyond) { marks.peaks_end >= beyond }
+    }
+  }
+
+  var marks = landmarks.find(input, ploidy) catch reason { return :no_size(reason) }
   window = Window(input, marks, max_differing_words(word_length, is_inbred), ploidy)
   fits = if ploidy == 2 {
     depths.keep_plausible(depths.candidates(window, marks.summit, is_inbred))
@@ -81,9 +88,29 @@ pub fn from_histogram(
     readings.choose(readings.candidates(window, marks.summit, word_length), word_length)
   }
 
+  if ploidy > 2 {
+    marks.peaks_end = past_own_peaks(marks.peaks_end, fits, ploidy)
+  }
+
   found = fits.map(fitted => interpret(input, marks, fitted, word_length, ploidy))
   if is_inbred and not found.all(one => one.could_be_inbred()) { panic("a fit left its bounds") }
   :sized(marks, found)
+}
+
+// A cap may end the fitted range among a polyploid's own peaks, but they're never the high tail.
+fn past_own_peaks(fitted_end: Int, fits: [Fit], ploidy: Ploidy) -> Int {
+  var end = fitted_end
+  for fitted in fits {
+    beyond = (1.5 * printed_depth(fitted, ploidy) + 1.0).floor().to_int() else Int.max_value()
+    end = max(end, beyond)
+  }
+
+  end
+}
+
+// Rounded as it's printed, so that a depth shown as 30.0 never misses a target of 30.
+fn printed_depth(fitted: Fit, ploidy: Ploidy) -> F64 {
+  (F64(ploidy) * fitted.curve.peaks.copy_depth).round_to(1)
 }
 
 // However long the words are, an inbred line's copies share enough of them to be measured.
@@ -111,8 +138,7 @@ fn interpret(
     // In a genome with no repeats, noise may put the fitted length a little above the counted one.
     repeated_share: max(1.0 - fitted.curve.genome.unique_length / size, 0.0),
     differing_bases: fitted.curve.genome.differing_bases(word_length),
-    // Rounded as it's printed, so that a depth shown as 30.0 never misses a target of 30.
-    depth: depth.round_to(1),
+    depth: printed_depth(fitted, ploidy),
     makeup: fitted.makeup,
     is_mostly_paired: fitted.curve.genome.is_mostly_paired(),
     misfit: fitted.misfit,

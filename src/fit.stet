@@ -15,7 +15,7 @@ const max_varying_multiple = 50
 // so this leans toward all of them, about as hard as 0.2% of misplaced words would.
 const varying_share_pull = 0.002
 
-// A polyploid's varying repeats are at most this many times its unique length. Otherwise any lone
+// Its counted repeats that vary are at most this many times its unique length. Otherwise any lone
 // peak could be the changed words of deep repeats, in a plant with no unique words at all.
 const max_varying_ratio = 9.0
 
@@ -56,6 +56,7 @@ pub type Window {
   points: List<Point>,
   peak_words: F64,
   varying_occurrences: F64,
+  is_capped: Bool,
   max_differing: F64,  // The largest share of words that a fit may have differ between the copies.
 }
 
@@ -86,6 +87,7 @@ pub fn Window.new(
     points,
     peak_words: F64(input.words_between(marks.valley, marks.peaks_end)),
     varying_occurrences: F64(input.occurrences_between(marks.valley, varying_end)),
+    is_capped: landmarks.is_capped(input),
     max_differing,
   }
 }
@@ -131,7 +133,8 @@ type Unknown =
   | ln_unique_length
   | differing
   | divergence
-  | varying_share  // Of a polyploid's repeats, those in which a change makes a new word.
+  | varying_share    // Of a polyploid's repeats, those in which a change makes a new word.
+  | uncounted_ratio  // Its varying repeats that a cap left uncounted, for each unique base.
   | family_ratio(Int)
   | ln_spike_height
   | spike_power
@@ -156,6 +159,7 @@ fn Window.unknowns(self, copy_depth: F64) -> List<Unknown> {
     :differing,
   ]
   if @ploidy > 2 { unknowns += [:divergence, :varying_share] }
+  if @ploidy > 2 and @is_capped { unknowns.push(:uncounted_ratio) }
   largest = if @ploidy > 2 { @largest_family(copy_depth) } else { 5 }
   for places in 2..=largest { unknowns.push(:family_ratio(places)) }
   unknowns + [:ln_spike_height, :spike_power, :spike_rate]
@@ -182,6 +186,7 @@ fn Window.parameter(
     :differing => Parameter { start: 0.2 * @max_differing, low: 0.0, high: @max_differing }
     :divergence => Parameter { start: 0.1, low: 0.0, high: 1.0 }
     :varying_share => Parameter { start: 1.0, low: 0.0, high: 1.0 }
+    :uncounted_ratio => Parameter { start: 0.0, low: 0.0, high: max_varying_ratio }
     :family_ratio(2) if @ploidy > 2 and makeup is :ordinary => {
       Parameter { start: 0.05, low: 0.0, high: max_polyploid_pair_ratio }
     }
@@ -237,6 +242,9 @@ fn Window.genome_from(self, trial: Trial, copy_depth: F64) -> Genome {
     genome.divergence = trial.value(:divergence)
     genome.repeated_length =
       trial.value(:varying_share) * min(genome.repeated_length, max_varying_ratio * unique_length)
+    if @is_capped {
+      genome.repeated_length += trial.value(:uncounted_ratio) * unique_length
+    }
   }
 
   genome

@@ -522,3 +522,20 @@ test "a hybrid is shown at its own depth and at half of it" with scenarios {
     expect shown.contains("sequencing: it depends") and shown.ends_with("word depth of 60x.\n")
   })
 }
+
+test "a cap among a polyploid's own peaks doesn't make them the high tail" with scenarios {
+  input = tetraploid.lines()[..each(50, 100)].join("\n")
+  with_tool(() => {
+    shown = report_for(input, "--ploidy 4")
+    expect shown.contains("80.0x per") and shown.contains("high tail (above 121) 0")
+    expect shown.contains("seems capped")
+  })
+}
+
+test "a polyploid's peak at an absurd depth is no crash" with scenarios {
+  depth = each(100_000_000_000_000_000, 4_000_000_000_000_000_000)
+  input = "1 900\n6 500\n8 500\n{depth} 1\n{depth + 1} 1\n"
+  with_tool(() => {
+    expect report_for(input, "--ploidy 3").contains("may not have 3 chromosome sets")
+  })
+}
