@@ -23,12 +23,14 @@ pub fn candidates(window: Window, summit: Int, word_length: Int) -> List<Fit> {
 
   if can_be_beaten { fits.append(fit_readings(window, summit, :duplicated)) }
 
-  half = best_of(fits, word_length).curve.peaks.copy_depth / 2.0
+  best = best_of(fits, word_length)
+  half = best.curve.peaks.copy_depth / 2.0
   fits.push(window.fit_near(half, depths.rival_leeway))
-  if can_be_beaten {
-    fits.push(window.fit_near(half, depths.duplicated_leeway, :duplicated))
-  }
+  if is_about_as_good(best.misfit, 0) { return fits }
 
+  // As for a diploid, a duplicated genome at half the depth has to beat even a duplicated best fit.
+  duplicated = window.fit_near(half, depths.duplicated_leeway, :duplicated)
+  if not is_about_as_good(best.misfit, duplicated.misfit) { fits.push(duplicated) }
   fits
 }
 

@@ -1,5 +1,8 @@
-// These tests make up a tetraploid's fits, to reach each edge of the rules.
+// Most of these tests make up a tetraploid's fits, to reach each edge of the rules.
+import ./histogram
+import ./landmarks
 import ./peaks { Genome, Peaks }
+import ./samples
 
 fn made_up(copy_depth: F64, misfit: Int, differing: F64 = 0.02, makeup: Makeup = :ordinary) -> Fit {
   curve = fit.Curve {
@@ -47,4 +50,22 @@ test "a duplicated genome has to be clearly better, and is shown beside the best
   expect shown([duplicated, made_up(20.0, 100), made_up(40.0, 900)]) == [20.0]
   expect shown([duplicated, made_up(20.0, 101), made_up(40.0, 900)]) == [10.0, 20.0]
   expect shown([duplicated, made_up(10.3, 101), made_up(40.0, 900)]) == [10.0]
+}
+
+// The word depths that are shown for peaks of these sizes at 30, 60, 90 and so on.
+fn triploid_depths(sizes: [F64]) -> List<F64> {
+  input = histogram.parse(samples.ideal(30.0, sizes))
+  marks = landmarks.find(input, 3)
+  tried = candidates(Window(input, marks, ploidy: 3), marks.summit, 21)
+  choose(tried, 21).map(one => (3.0 * one.curve.peaks.copy_depth).round())
+}
+
+test "a lone peak may be one copy or all of them" { expect triploid_depths([1e8]) == [30.0, 90.0] }
+
+test "half the best depth is tried, though it's no reading of the tallest peak" {
+  expect triploid_depths([8e6, 1e8]).has(30.0)
+}
+
+test "a duplicated genome isn't shown again at half its depth" {
+  expect triploid_depths([1e8, 0.0, 0.0, 0.0, 1.5e8]) == [30.0]
 }
