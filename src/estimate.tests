@@ -16,7 +16,7 @@ fn is_within(share: F64, found: F64, truth: F64) -> Bool { (found / truth - 1.0)
 
 // Expects an interpretation that's close to the plant in every figure, and returns it.
 fn check_figures(plant: Plant, reads: Sequenced) -> Interpretation {
-  found = interpretations_of(reads.histogram)
+  found = interpretations_of(reads.histogram, ploidy: plant.ploidy)
   right = found.first_where(one => is_within(0.03, one.depth, plant.depth))
     else panic("no interpretation has the true depth")
 
@@ -199,8 +199,8 @@ test "wherever a histogram starts, it gets the right size or is to be counted ag
 type Height = Int where 0 <= it <= 1_000_000_000_000
 data Plateau { width: u8, height: Height }
 
-test "a histogram of any shape gives sane figures, or none" (plateaus: [Plateau; 3]) {
-  set_time_limit(120s)
+// A histogram, and its total.
+fn with_plateaus(plateaus: [Plateau]) -> (Text, Int) {
   var text = "1 5000\n2 500\n3 1\n", depth = 6, total = 6003
   for plateau in plateaus {
     for _ in 0..plateau.width % 16 {
@@ -210,12 +210,33 @@ test "a histogram of any shape gives sane figures, or none" (plateaus: [Plateau;
     }
   }
 
-  text.add("100 1\n")
+  (text + "100 1\n", total + 100)
+}
+
+fn check_sane(found: Interpretation, total: Int) {
+  expect found.ledger.errors + found.ledger.peaks + found.ledger.tail == total
+  expect found.size.is_finite() and found.size > 0.0 and found.depth > 0.0
+  expect 0.0 <= found.repeated_share <= 1.0
+  if found.differing_bases is some(share) { expect 0.0 <= share <= 1.0 }
+}
+
+test "a histogram of any shape gives sane figures, or none" (plateaus: [Plateau; 3]) {
+  set_time_limit(120s)
+  (text, total) = with_plateaus(plateaus)
   for found in interpretations_of(text) + interpretations_of(text, is_inbred: true) {
-    expect found.ledger.errors + found.ledger.peaks + found.ledger.tail == total + 100
-    expect found.size.is_finite() and found.size > 0.0 and found.depth > 0.0
-    expect 0.0 <= found.repeated_share <= 1.0
-    if found.differing_bases is some(share) { expect 0.0 <= share <= 1.0 }
+    check_sane(found, total)
+  }
+}
+
+type Sets = Int where 3 <= it <= 6
+
+test "so does a polyploid's, with its columns in order" (plateaus: [Plateau; 3], ploidy: Sets) {
+  set_time_limit(120s)
+  (text, total) = with_plateaus(plateaus)
+  found = interpretations_of(text, ploidy: ploidy)
+  for at, one in found {
+    check_sane(one, total)
+    expect at == 0 or one.depth > found[at - 1].depth
   }
 }
 
@@ -268,4 +289,46 @@ test "a hybrid triploid's deep repeats don't distort its figures" {
   [found] = interpretations_of(plant.histogram(), ploidy: 3) else panic("expected one column")
   expect (found.repeated_share - 0.7).abs() < 0.03
   expect found.differing_bases is some(share) and is_within(0.05, share, 0.02)
+}
+
+test "the reads of a made-up polyploid give back what it was made with" {
+  set_time_limit(120s)
+  (ploidy, differing_bases) = each((3, 0.01), (4, 0.003), (5, 0.02), (6, 0.01))
+  plant = Plant { families: [2, 2, 3, 9], differing_bases, depth: 15.0 * F64(ploidy), ploidy }
+  _ = check_figures(plant, plant.sequence())
+}
+
+type CopyDepth = Int where 15 <= it <= 25
+type RepeatedPercent = Int where 0 <= it <= 70
+type DifferingPerTenThousand = Int where 0 <= it <= 300
+
+test "a clean polyploid gets a column with its size and depth" (
+  ploidy: Sets,
+  copy_depth: CopyDepth,
+  repeated: RepeatedPercent,
+  differing: [DifferingPerTenThousand; 2],
+) {
+  set_time_limit(120s)
+  expect has_true_column(Polyploid {
+    ploidy,
+    copy_depth: F64(copy_depth),
+    within_pairs: F64(min(differing[0], differing[1])) / 1e4,
+    between_pairs: F64(max(differing[0], differing[1])) / 1e4,
+    repeated_share: F64(repeated) / 100.0,
+  })
+}
+
+// This is the open question in NOTES.md.
+test "a triploid with identical copies can lose its column to the rule on lookalikes" {
+  plant = Polyploid {
+    ploidy: 3,
+    copy_depth: 15.0,
+    within_pairs: 0.0,
+    between_pairs: 0.0,
+    repeated_share: 0.7,
+    families: [2, 3],
+  }
+
+  [found] = interpretations_of(plant.histogram(), ploidy: 3) else panic("expected one column")
+  expect is_within(0.01, found.size, 1e8 / 3.0)
 }

@@ -147,6 +147,7 @@ pub data Plant {
   repeat_length: Int = 1000,
   decay: F64 = 0.0,  // The share of bases that have changed in each copy of a repeat.
   error_rate: F64 = 0.005,
+  ploidy: Int = 2,
 }
 
 // A plant of 175,000 bases, which has room for hundreds of copies of a repeat.
@@ -169,18 +170,23 @@ pub fn crop(
 
 pub data Sequenced { histogram: Text, wrong_occurrences: Int, repeated_share: F64 }
 
-// Makes up a pair of chromosomes, reads them with errors, and counts the words in the reads.
+// Makes up the copies of a chromosome, reads them with errors, and counts the words in the reads.
 pub fn Plant.sequence(self) -> Sequenced {
   var rng = random.new(7)
   first = @chromosome(edit rng)
-  pair = [mutate(first, @differing_bases, edit rng), first]
+  copies: List<List<Int>> = if @ploidy == 2 {
+    [mutate(first, @differing_bases, edit rng), first]
+  } else {
+    List.filled_by(@ploidy, _ => mutate(first, @differing_bases / 2.0, edit rng))
+  }
+
   words_per_read = F64(read_length - word_length + 1) * (1.0 - @error_rate).powi(word_length)
   reads = (@depth * F64(@size) / words_per_read).to_int() else panic("the depth is finite")
 
   var seen = Map<Int, Int>(), wrong_occurrences = 0
   for _ in 0..reads {
     start = rng.below(@size - read_length + 1)
-    truth = pair[rng.below(2)][start..start + read_length]
+    truth = copies[rng.below(@ploidy)][start..start + read_length]
     true_words = words_of(truth)
     for at, word in words_of(mutate(truth, @error_rate, edit rng)) {
       seen.increment(word)

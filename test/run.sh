@@ -49,6 +49,16 @@ tr -d , < out | awk '
   END { exit !(columns == 1 && size > 44.96e9 && size < 45.04e9) }
 ' || { cat out; exit 1; }
 
+# Said to be a hexaploid, it has the widest range to fit, and each column still adds up.
+expect_exit 0 "$PROGRAM" --ploidy 6 large
+expect_text out '  all 6 sets'
+tr -d , < out | awk '
+  /^Genome size/ { columns = NF - 3 }
+  /^Word occurrences/ { total = $NF }
+  /^  (errors|fitted peaks|high tail)/ { for (i = 0; i < columns; i++) parts[i] += $(NF - i) }
+  END { for (i = 0; i < columns; i++) if (parts[i] != total) exit 1; exit !(total > 9e11) }
+' || { cat out; exit 1; }
+
 expect_exit 2 "$PROGRAM" missing
 expect_text err 'no such file or folder'
 
