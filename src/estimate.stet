@@ -34,6 +34,12 @@ spec fn describes(one: Interpretation, fitted: Fit, ploidy: Ploidy) -> Bool {
     and identical(one.depth, (F64(ploidy) * fitted.curve.peaks.copy_depth).round_to(1))
 }
 
+// Beyond 1.5 times the depth, if any row could be that deep.
+spec fn is_well_past(end: Int, depth: F64) -> Bool {
+  beyond = (1.5 * depth + 1.0).floor().to_int() else return true
+  end >= beyond
+}
+
 pub fn from_histogram(
   input: Histogram,
   word_length: Int,
@@ -73,11 +79,9 @@ pub fn from_histogram(
     every one in found { one.differing_bases is some(share) and share <= 0.001000001 }
   }
 
-  // A polyploid's high tail starts beyond 1.5 times each word depth, if any row could be that deep.
+  // A polyploid's high tail starts beyond 1.5 times each word depth.
   claim if ploidy > 2 and result is :sized(marks, found) {
-    every one in found {
-      if (1.5 * one.depth + 1.0).floor().to_int() is some(beyond) { marks.peaks_end >= beyond }
-    }
+    every one in found { is_well_past(marks.peaks_end, one.depth) }
   }
 
   var marks = landmarks.find(input, ploidy) catch reason { return :no_size(reason) }
@@ -99,6 +103,10 @@ pub fn from_histogram(
 
 // A cap may end the fitted range among a polyploid's own peaks, but they're never the high tail.
 fn past_own_peaks(fitted_end: Int, fits: [Fit], ploidy: Ploidy) -> Int {
+  claim every fitted in fits {
+    is_well_past(result, (F64(ploidy) * fitted.curve.peaks.copy_depth).round_to(1))
+  }
+
   var end = fitted_end
   for fitted in fits {
     beyond = (1.5 * printed_depth(fitted, ploidy) + 1.0).floor().to_int() else Int.max_value()

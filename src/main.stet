@@ -26,7 +26,11 @@ data Options {
 
 Options is cli.Cli { file as "FILE", word_length as "-k --word-length" }
 
-fn Options.target(self) -> Int { @target_depth else (default_depth_per_set * @ploidy) }
+fn Options.target(self) -> Int {
+  claim if @target_depth is some(given) { result == given } else { result == 15 * @ploidy }
+
+  @target_depth else (default_depth_per_set * @ploidy)
+}
 
 const exit_no_size: u8 = 1
 const exit_bad_input: u8 = 2

@@ -49,9 +49,23 @@ fn best_of(tried: [Fit], word_length: Int) -> Fit {
 // The fits that get a column, in order of depth. Lookalikes go first, so that they rule nothing
 // out.
 pub fn choose(tried: [Fit], word_length: Int) -> List<Fit> {
+  spec others = without_lookalikes(tried, word_length)
+  claim every one in result {
+    others.any(other => identical(other, one)) and is_plausible(one, others)
+  }
+
+  claim every one in others {
+    if is_plausible(one, others) { is_covered(one, result) }
+  }
+
   rivals = without_lookalikes(tried, word_length)
   distinct = keep_distinct(rivals.filter(one => is_plausible(one, rivals)))
   distinct.sorted_by(one => one.curve.peaks.copy_depth)
+}
+
+// The fit is there, or another at about its depth is.
+spec fn is_covered(one: Fit, fits: [Fit]) -> Bool {
+  any other in fits { identical(other, one) or is_multiple(other, 1, one) }
 }
 
 fn without_lookalikes(tried: [Fit], word_length: Int) -> List<Fit> {
@@ -75,6 +89,12 @@ fn is_plausible(one: Fit, tried: [Fit]) -> Bool {
 
 // Keeps the best fit at each depth.
 fn keep_distinct(fits: [Fit]) -> List<Fit> {
+  claim every one in fits { is_covered(one, result) }
+  claim every one in result { fits.any(other => identical(other, one)) }
+  claim every at, one in result {
+    every earlier in result[..at] { not is_multiple(earlier, 1, one) }
+  }
+
   var kept = List<Fit>()
   for one in fits.sorted_by(one => one.misfit) {
     if not kept.any(better => is_multiple(better, 1, one)) { kept.push(one) }

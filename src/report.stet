@@ -21,6 +21,13 @@ pub fn write(
     }
   }
 
+  // Nor does a column whose word depth is under the target.
+  claim before describe(advised, _) {
+    if advised is :enough {
+      outcome is :sized(_, found) and every one in found { one.depth >= F64(target_depth) }
+    }
+  }
+
   // A peak that may not be the plant's never comes with an amount of reads to buy.
   claim if warn_of(warning: :too_small) called
       or warn_of(warning: :deeper_peak) called
