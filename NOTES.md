@@ -1,7 +1,8 @@
 # Notes
 
 ## Open questions about the spec
-None.
+- **Should the rule that drops a reading spare a plant whose copies really are alike?** The ticket promises a column to every clean plant that's up to 70% repeats, and also drops a reading with at most 0.1% differing (rule 11). They clash for a triploid with identical copies and 70% of its bases in two or three places, which has the very histogram of one a third of its size with 3.3% differing. We follow the rule, so that plant gets only a third of its size, with no warning, and may be told "not needed". README.md lists it.
+- **Should a polyploid's copies be allowed to group in threes?** The ticket names only equal copies and pairs. A tetraploid with three close copies and a distant one can fit neither, and get four times its size. Real potatoes may be like that in part, so try one before relying on the figures.
 
 ## Rules that must always hold
 1. The word occurrences given to errors, fitted peaks and the high tail add up exactly to my input's total.
@@ -21,20 +22,23 @@ None.
 ## Other rules
 - "About as well" is a misfit of at most 1.25 times the best one, plus one percentage point. A fit is "clearly better" than one that doesn't do about as well.
 - With `--inbred`, the first peak holds the words that are in one place, even if a later one is taller. A peak before the tallest is taken for it only if that fits clearly better, and it holds at least 5% of the bases that are in up to four places. A smaller one at half the depth, if it fits clearly better, gets a column beside the other.
+- With a ploidy above 2, fits within 10% of each other's depth are one reading, and the best is shown. "N times its depth" has the same leeway. A reading that's left out rules out no other.
+- With a ploidy above 2, a mostly duplicated reading is shown beside the best other one, unless they're at the same depth. Up to 70% of bases in two places needn't fit clearly better.
+- A polyploid's differing bases are "too many to tell" if its least alike copies share under 1% of their words.
 - Rows may come in any order. A missing depth has no words, depth 0 is ignored, and a repeated depth or a total above 2^63 - 1 is refused.
 - The spike's top may be at depth 1, 2 or 3, or in the first row if the histogram starts deeper and its tallest peak is at least four times as deep as that. Otherwise such a histogram has no spike, and is to be counted again.
 - A valley needs a fall and then a rise, each of over four standard deviations of counting noise. One odd row doesn't make one.
 - No size is given if the peak is too small to be the genome's: the spike has over five times the peaks' occurrences, or over half of them at depth 4 and deeper.
 - A histogram whose deepest words number more than 16 is taken to be capped. That row counts as tail at its stated depth, with a warning. If the cap comes before the tallest peak that's shown has fallen by half, no size is given.
 - The cap warning is also given if the last depth and the one before it have more than 16 words together. From a last depth of 100, that reaches back by a fifth of its square root.
-- The high tail is everything deeper than 2.25 times the ploidy times the tallest peak's top, which is 4.5 times for a diploid.
+- The high tail is everything deeper than 2.25 times the ploidy times the tallest peak's top, which is 4.5 times for a diploid. If a cap comes within 1.5 times a polyploid's word depth, rule 12 wins, and the last row counts as fitted peaks.
 - Before the valley, errors are the words that the peaks don't explain. From there to the tallest peak, they're the fitted foot of the spike.
 - A fit has more repeats of one copy number than unique words only if that's clearly better, and then there's a warning. At half the best depth, such a fit has to be clearly better than the best one too, and is shown beside it and never in its place.
 - The same warning is given if every interpretation has more bases in two places than in one.
-- Twice the best depth is tried as well as half, so a poor fit can have three interpretations. They're in order of depth, lowest first, and not of merit.
+- For a diploid, twice the best depth is tried as well as half, so a poor fit can have three interpretations. They're in order of depth, lowest first, and not of merit.
 - The differing bases are "too many to tell" if the copies share under 1% of their words.
 - There's a warning if every interpretation's misfit is above 5%.
 - There's a warning if misread repeats could make the tallest peak: the words at 150 times its depth or more, with three misreadings for each base, come to at least half of the words from the valley to 1.5 times its depth.
-- Failing that, there's a warning of a deeper peak if a doubling of the depth, from 2.5 times the tallest peak's or beyond, has nine tenths of the words of the doubling before it (leaving out the tallest peak's), a tenth of the tallest peak's words, and more occurrences than that peak.
+- Failing that, there's a warning of a deeper peak if a doubling of the depth, from 2.5 times the tallest peak's or beyond, has nine tenths of the words of the doubling before it (leaving out the tallest peak's), a tenth of the tallest peak's words, and more occurrences than that peak. For a polyploid, it also has to start from 1.25 times every column's word depth, and needs 1.5 times the words of the doubling before it.
 - There's a warning if every interpretation's size, for one set, is under 50 million bases.
 - The depth is compared with the target as it's printed, to one decimal place.

@@ -1,6 +1,6 @@
 # genome-size
 
-Estimates a diploid plant's genome size, its repeated share, how much its two chromosome copies
+Estimates a plant's genome size, its repeated share, how much its chromosome copies
 differ and whether it needs more sequencing, from a histogram of short DNA words (k-mers).
 
 ## Running it
@@ -29,8 +29,9 @@ input.
 | Option | Default | |
 |-|-|-|
 | `-k`, `--word-length N` | 21 | The length of the words that were counted. |
-| `--target-depth N` | 30 | The word depth that counts as enough. |
-| `--inbred` | | The plant's chromosome copies differ in at most 0.1% of bases. |
+| `--ploidy N` | 2 | How many chromosome sets the plant has, from 2 to 6. |
+| `--target-depth N` | 15 times the ploidy | The word depth that counts as enough. One that you give isn't scaled. |
+| `--inbred` | | The plant's chromosome copies differ in at most 0.1% of bases. It's refused with a ploidy above 2. |
 
 It exits with 0 if it gives a size, 1 if it gives none, 2 for bad input or options, and 3 if its
 output was lost.
@@ -40,7 +41,8 @@ output was lost.
   tail, divided by the word depth.
 - **Repeated share** is the part of that size whose words are in more than one place.
 - **Word depth** is how often a word that's once on each chromosome copy was read without an error.
-  It's lower than the depth in bases. The negative binomial peaks are at multiples of half of it.
+  It's lower than the depth in bases. The negative binomial peaks are at multiples of one copy's
+  depth, which is the word depth divided by the ploidy.
 - **Misfit** is the share of the words from the valley to the tail that the fit puts at a wrong depth.
 - **Two columns** mean that halving the depth fits about as well. That's usual for an inbred line,
   which looks just like a plant of half the size whose copies differ greatly.
@@ -62,6 +64,27 @@ on one chromosome copy are taken for the unique ones. So it may be told to buy r
 need. It usually gets the warning of a duplicated genome, but not if its copies differ by over about
 3%. If they differ by under about 0.3%, its true size may be shown too, or alone, with 0.10% differing.
 
+## Polyploids
+Give `--ploidy 3` for a banana, 4 for a potato or 6 for a sweet potato. The command doesn't guess it.
+Size an inbred polyploid, such as wheat, with `--inbred` alone. With a ploidy N above 2:
+- The size and the repeated share are still one set's, and a row such as `all 4 sets` has N times the
+  size. The differing bases are the average over every two copies. The copies may differ equally, or
+  come in closer pairs, as a hybrid's do, with an odd one standing alone.
+- The tallest peak may hold the words that are on any number of copies, from 1 to N. Each such reading
+  that fits about as well gets a column, as does half the best depth. So a hybrid with close pairs
+  usually has a second column, at half its depth.
+- A polyploid also looks like a plant of N times its size whose copies are alike. So a reading with at
+  most 0.1% differing is left out, if one at N times its depth fits about as well with at most 5%.
+- A clean plant that's up to 70% repeats, with copies that differ by up to 3%, read at 15x a copy or
+  more, gets a column with its size and depth within 3%. The one known exception is listed below.
+
+**A wrong N gives wrong figures, and not always a warning.** If the copies differ by 1.5%, it usually
+gives the size of all the sets together and one copy's depth, with 0.00% differing and the warning of
+a deeper peak or of a duplicated genome. If they differ by 0.3%, the size is often about right with a
+misfit of over 3%, but columns ranged from a third of the size to twelve times it. Twice the true
+ploidy fits well, with no warning. One column then has the right size, but too few differing bases,
+and the row for all the sets and the default target are double.
+
 ## Where the figures can be wrong
 Chloroplast and mitochondrial words can't be told from repeats, so they add to the size unless you
 remove their reads first.
@@ -81,6 +104,16 @@ The rest were seen on simulated data. The command hasn't been tried on real read
   appear from 95% duplicated, with words of over 80 bases, or with very wide or skewed peaks. Very
   wide peaks near 20x can put the size 6% off. An outbred plant gets twice its size, as above, and a
   shallower contaminant can pass for the first peak.
+- **A polyploid whose copies are alike** (0.1% or less) loses its column if its repeats pass for the
+  peaks of copies that differ. Then it gets one Nth of its size and N times its depth, mostly with no
+  warning, and may be told that it needs no more sequencing. That was seen in triploids from 60%
+  repeats, and with words of 31 bases in triploids from 43% and in a tetraploid at 68%.
+- **A polyploid whose copies group in other ways,** such as three close ones and a distant one, can
+  get up to N times its size, not always with a warning. So can one whose histogram is capped below
+  its word depth. A shallower contaminant can make it tens of times too high, with a warning.
+- **A polyploid's repeats** can bring a warning though its figures are right: that of a duplicated
+  genome if more bases are in two places than in one, that of a deeper peak if they mostly have one
+  copy number, or that of misread repeats, from about 25 copies in a hexaploid.
 - **A contaminant** at half the plant's depth or more adds to the size, and can double the differing
   bases, with no warning. One at a quarter of that depth or less can pass for the plant's first
   peak, and make the size two or more times too high. Then there's a warning, which a heavily
@@ -101,23 +134,29 @@ Each of these holds for every run that finishes.
   names the first line at fault, if there is one. Each line of an accepted histogram counts once, at
   its own depth. Which lines are skipped, and the wording of a refusal, are only tested.
 - **Sums.** In every interpretation, errors, fitted peaks and the high tail add up exactly to the
-  total of the input's lines, and the tail is exactly the rows beyond the fitted range. Where that
-  range ends, and the split between errors and peaks, are only tested.
+  total of the input's lines, and the tail is exactly the rows beyond the depth that's shown.
+  With a ploidy above 2, that's beyond 1.5 times every word depth. Where it is otherwise, and the
+  split between errors and peaks, are only tested.
 - **Valley.** A size is given only if the counts fall and then rise again, each by over four standard
   deviations of counting noise. The rise is between medians of three rows. That the fall starts at
   the error spike, that a valley which is there is found, and the other reasons for giving no size
   are only tested.
-- **Interpretations.** Fits are tried near the best one's depth, half of it and twice it. Each that's
+- **A diploid's columns.** Fits are tried near the best one's depth, half of it and twice it. Each that's
   about as good as the best of the three becomes an interpretation, with its own depth and misfit. No
   other does, and there's always at least one. The exception is a mostly duplicated genome at half
   the depth, which can be shown but never rules out another fit. That a fit stays near the depth it
   was asked for, that it's the best there, when a duplicated one is chosen, and its misfit are only
   tested.
+- **A polyploid's columns.** Each is a fit that was tried and passed the rules for a column, with its
+  own depth and misfit. Each fit that passes has a column at about its depth. The rules themselves
+  (the margin, duplicated genomes and the reading that's left out), which fits are tried, the order,
+  and that no reading is shown twice are only tested.
 - **Inbred lines.** With `--inbred`, no interpretation's copies differ by more than 0.1%, give or take
   a billionth for rounding. That's checked on every call, and a run that broke it would stop with no
   report. That none does, and which peak is taken for the unique words, are only tested.
 - **Advice.** It's "not needed" exactly when there's a size, no warning that it's too small, and every
-  interpretation reaches the target. So it never is when every size is under 50 million bases.
+  interpretation reaches the target. So it never is when every size is under 50 million bases, or,
+  unless you set the target, when a word depth is under 15 times the ploidy.
   Otherwise, it's to check the sample exactly when there's that warning, or one of a deeper peak or of
   misread repeats, and a report with any of the three never has an amount of reads to buy. Without
   them, it's "it depends" exactly when only some interpretations reach the target. How many more reads
@@ -140,6 +179,8 @@ within 3 points and the differing bases within 0.2 points. Seven of those plants
 with up to 700 copies. Generated histograms with sharp peaks cover plants that are up to 95%
 duplicated, contaminated or thinly read, and files that lack their first or last rows. With `--inbred`,
 they cover lines read at 20x to 100x with up to 90% of their bases in two, three or four places, and
-there are simulated reads of three more lines.
+there are simulated reads of three more lines. With `--ploidy`, they cover 3 to 6 sets read at 15x to
+25x a copy, and there are simulated reads of four polyploids. The row for all the sets, and the
+refusal of bad options, are only tested too.
 
 Indexes, integer overflow and the bounds of the fit's parameters are checked at run time.
