@@ -3,6 +3,7 @@
 ## Open questions about the spec
 - **Should the rule that drops a reading spare a plant whose copies really are alike?** The ticket promises a column to every clean plant that's up to 70% repeats, and also drops a reading with at most 0.1% differing (rule 11). They clash for a triploid with identical copies and 70% of its bases in two or three places, which has the very histogram of one a third of its size with 3.3% differing. We follow the rule, so that plant gets only a third of its size, with no warning, and may be told "not needed". README.md lists it.
 - **Should a polyploid's copies be allowed to group in threes?** The ticket names only equal copies and pairs. A tetraploid with three close copies and a distant one can fit neither, and get four times its size. Real potatoes may be like that in part, so try one before relying on the figures.
+- **May a diploid's report change, to mend an old fault?** One with 71% or 72% of its bases in two places can get a repeated share up to 5 points low, and one at 69% got only twice its size (README.md has the details). The ticket says that every report without `--ploidy` is as before, so we left it.
 
 ## Rules that must always hold
 1. The word occurrences given to errors, fitted peaks and the high tail add up exactly to my input's total.
