@@ -1,14 +1,12 @@
 # Notes
 
 ## Open questions about the spec
-- **Should the rule that drops a reading spare a plant whose copies really are alike?** The ticket promises a column to every clean plant that's up to 70% repeats, and also drops a reading with at most 0.1% differing (rule 11). They clash for a triploid with identical copies and 70% of its bases in two or three places, which has the very histogram of one a third of its size with 3.3% differing. We follow the rule, so that plant gets only a third of its size, with no warning, and may be told "not needed". README.md lists it.
-- **Should a polyploid's copies be allowed to group in threes?** The ticket names only equal copies and pairs. A tetraploid with three close copies and a distant one can fit neither, and get four times its size. Real potatoes may be like that in part, so try one before relying on the figures.
-- **May a diploid's report change, to mend an old fault?** One with 71% or 72% of its bases in two places can get a repeated share up to 5 points low, and one at 69% got only twice its size (README.md has the details). The ticket says that every report without `--ploidy` is as before, so we left it.
+- **May a matching column alone make more sequencing "not needed"?** The ticket has the reads to buy go by the column that matches `--expected-size`, but doesn't lift rules 4 and 10. They clash when that column reaches the target and another falls short, as with a match at 40x beside a column at 20x. There we keep the rules, so the advice is as without the option: "it depends", with the reads that the lowest depth would take.
 
 ## Rules that must always hold
 1. The word occurrences given to errors, fitted peaks and the high tail add up exactly to my input's total.
 2. If there's no valley after the error spike, I'm given no size.
-3. If half the depth fits about as well, I'm shown both interpretations, unless `--inbred` or rule 11 rules one out. One that needs a mostly duplicated genome has to fit clearly better, since it can match any histogram.
+3. If half the depth fits about as well, I'm shown both interpretations, unless `--inbred` or rule 11 rules one out. One that needs a mostly duplicated genome has to fit clearly better, since it can match any histogram. The exceptions, both near 70% duplicated, are under "Other rules".
 4. I'm never told that I've sequenced enough while an interpretation that I'm shown falls short.
 5. Outside the cases that README.md lists under "Where the figures can be wrong", one interpretation's size, repeated share, difference between the copies and depth are close to my plant's real ones, if I gave its true ploidy.
 6. A histogram with a damaged line, no words or too large a total is refused, with the line at fault if there is one, and is never partly used. One that only seems cut short is used, with a warning.
@@ -19,6 +17,8 @@
 11. With a ploidy N above 2, I'm shown, once each, every reading of the tallest peak as 1 to N copies that fits about as well. The exception is one with at most 0.1% differing, if one at N times its depth fits about as well with at most 5% differing.
 12. With a ploidy above 2, every column's high tail starts beyond 1.5 times its word depth.
 13. Without `--ploidy`, I get the report for a diploid, exactly as with `--ploidy 2`.
+14. My expected size never changes the table or a warning, or a report with no size.
+15. Without `--expected-size`, my report says nothing of a match, and the reads to buy go by the lowest depth.
 
 ## Other rules
 - "About as well" is a misfit of at most 1.25 times the best one, plus one percentage point. A fit is "clearly better" than one that doesn't do about as well.
@@ -35,7 +35,8 @@
 - The high tail is everything deeper than 2.25 times the ploidy times the tallest peak's top, which is 4.5 times for a diploid. If a cap comes within 1.5 times a polyploid's word depth, rule 12 wins, and the last row counts as fitted peaks.
 - Before the valley, errors are the words that the peaks don't explain. From there to the tallest peak, they're the fitted foot of the spike.
 - A fit has more repeats of one copy number than unique words only if that's clearly better, and then there's a warning. At half the best depth, such a fit has to be clearly better than the best one too, and is shown beside it and never in its place.
-- The same warning is given if every interpretation has more bases in two places than in one.
+- At twice a diploid's best depth, such a fit with 68% to 73% of all its bases in two places needn't be clearly better. It's enough that it has under half the misfit of the ordinary fit there.
+- The warning of a duplicated genome is also given if every interpretation has more bases in two places than in one.
 - For a diploid, twice the best depth is tried as well as half, so a poor fit can have three interpretations. They're in order of depth, lowest first, and not of merit.
 - The differing bases are "too many to tell" if the copies share under 1% of their words.
 - There's a warning if every interpretation's misfit is above 5%.
