@@ -35,7 +35,7 @@
 - The high tail is everything deeper than 2.25 times the ploidy times the tallest peak's top, which is 4.5 times for a diploid. If a cap comes within 1.5 times a polyploid's word depth, rule 12 wins, and the last row counts as fitted peaks.
 - Before the valley, errors are the words that the peaks don't explain. From there to the tallest peak, they're the fitted foot of the spike.
 - A fit has more repeats of one copy number than unique words only if that's clearly better, and then there's a warning. At half the best depth, such a fit has to be clearly better than the best one too, and is shown beside it and never in its place.
-- At twice a diploid's best depth, such a fit with 68% to 73% of all its bases in two places needn't be clearly better. It's enough that it has under half the misfit of the ordinary fit there.
+- A diploid's fit with 68% to 75% of all its bases in two places, and a tenth or more of its words differing, needn't be clearly better. It's enough that it has under half the misfit.
 - The warning of a duplicated genome is also given if every interpretation has more bases in two places than in one.
 - For a diploid, twice the best depth is tried as well as half, so a poor fit can have three interpretations. They're in order of depth, lowest first, and not of merit.
 - The differing bases are "too many to tell" if the copies share under 1% of their words.

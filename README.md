@@ -104,9 +104,11 @@ The rest were seen on simulated data. The command hasn't been tried on real read
   appear from 95% duplicated, with words of over 80 bases, or with very wide or skewed peaks. Very
   wide peaks near 20x can put the size 6% off. An outbred plant gets twice its size, as above, and a
   shallower contaminant can pass for the first peak.
-- **A diploid with 71% or 72% of its bases in two places,** whose copies differ by 2.5% or more, can
-  get a repeated share of 67% or 68%. One with 69%, 1.1% differing and read at 24x got only twice its
-  size, with warnings.
+- **A diploid with two to four times as many bases in two places as in one** can get a size up to 6%
+  too high, or a repeated share up to 7 points low. That was seen with wide peaks at 75% to 77%
+  duplicated, and at under 68% in plants that have other repeats too.
+- **A diploid with only 5% of its bases unique,** 87% in two places and 8% in three, got half its size
+  or less, with the warning of a poor fit.
 - **A polyploid whose copies are alike** (0.1% or less) loses its column if its repeats pass for the
   peaks of copies that differ. Then it gets one Nth of its size and N times its depth, mostly with no
   warning, and may be told that it needs no more sequencing. That was seen in triploids from 60%

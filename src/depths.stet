@@ -1,6 +1,7 @@
 // Decides which depths explain a diploid's histogram. Peaks at 40 and 80 may be words with one and
 // two copies, at a depth of 40 each, or words with two and four copies at a depth of 20.
 import ./fit { Fit, Window }
+import ./peaks { Genome }
 
 // Two searches with this leeway, a factor of two apart, leave no depth between them untried.
 const search_leeway = 1.42
@@ -16,6 +17,14 @@ const inbred_summit_places = [1.0, 1.5, 2.0, 3.0, 4.0]
 // At half its depth, an inbred line's differing words pass for unique ones. With words of 21 bases,
 // they make a share of about 2% at most.
 const min_inbred_unique_share = 0.05
+
+// With this share of its bases in two places, a genome is just past the two thirds that an ordinary
+// fit allows. That fit then has wrong figures, even if no other is clearly better.
+const min_borderline_share = 0.68
+const max_borderline_share = 0.75
+
+// At half its depth, an outbred plant can have that share too, but with hardly any differing words.
+const min_borderline_differing = 0.1
 
 // The best fit near the summit, between the fits at half and twice its depth. Twice the depth is
 // tried because the best fit may itself be the halved one.
@@ -70,9 +79,19 @@ spec fn is_fit_near(found: Fit, window: Window, copy_depth: F64) -> Bool {
 }
 
 // Takes the genome to be mostly duplicated only if that's clearly better than the misfit `to_beat`.
+// A borderline one only has to halve it.
 fn or_duplicated(window: Window, take ordinary: Fit, copy_depth: F64, to_beat: fit.Misfit) -> Fit {
   duplicated = window.fit_near(copy_depth, duplicated_leeway, :duplicated)
+  if is_borderline(duplicated.curve.genome) and 2 * duplicated.misfit < to_beat {
+    return duplicated
+  }
+
   if is_about_as_good(to_beat, duplicated.misfit) { ordinary } else { duplicated }
+}
+
+fn is_borderline(genome: Genome) -> Bool {
+  min_borderline_share <= genome.paired_share() <= max_borderline_share
+    and genome.differing >= min_borderline_differing
 }
 
 // A fit is ruled out only if another one is clearly better. A duplicated genome at half the depth

@@ -72,32 +72,49 @@ type DuplicatedPercent = Int where 0 <= it <= 95
 // With hardly any differing words, a duplicated plant has the histogram of one half its size.
 type DifferingPercent = Int where 2 <= it <= 50
 
+fn check_duplicated(depth: WordDepth, duplicated: DuplicatedPercent, differing: DifferingPercent) {
+  share = F64(duplicated) / 100.0
+  found = interpretations_of(samples.duplicated(F64(depth), share, F64(differing) / 100.0))
+  expect found.any(one => {
+    is_within(0.03, one.size, 1e8)
+      and is_within(0.03, one.depth, F64(depth))
+      and (one.repeated_share - share).abs() < 0.03
+  })
+}
+
 test "the true figures are shown however much of the genome is duplicated" (
   depth: WordDepth,
   duplicated: DuplicatedPercent,
   differing: DifferingPercent,
 ) {
-  share = F64(duplicated) / 100.0
-  found = interpretations_of(samples.duplicated(F64(depth), share, F64(differing) / 100.0))
-
-  // The next test has the two known faults.
-  scale = if (depth, duplicated, differing) == (24, 69, 21) { 2.0 } else { 1.0 }
-  may_be_held = depth <= 46 and 71 <= duplicated <= 72 and differing >= 42
-  expect found.any(one => {
-    is_within(0.03, one.size, 1e8 * scale)
-      and is_within(0.03, one.depth, F64(depth) / scale)
-      and ((one.repeated_share - (if scale == 1.0 { share } else { 0.862 })).abs() < 0.03
-        or (may_be_held and 0.67 < one.repeated_share < 0.69))
-  })
+  check_duplicated(depth, duplicated, differing)
 }
 
-// An ordinary fit is held to two thirds in pairs, and just past that a duplicated one isn't clearly
-// better. Mending this would change a diploid's report, so it's an open question in NOTES.md.
-test "a diploid that's about 70% duplicated still gets its old, wrong figures" {
-  [_, held] = interpretations_of(samples.duplicated(24.0, 0.71, 0.42)) else panic("expected two")
-  expect is_within(0.001, held.size, 1e8) and (held.repeated_share - 0.678).abs() < 0.001
-  [halved] = interpretations_of(samples.duplicated(24.0, 0.69, 0.21)) else panic("expected one")
-  expect is_within(0.001, halved.size, 2e8)
+test "so they are just past the two thirds in pairs that an ordinary fit allows" {
+  set_time_limit(120s)
+  (depth, differing) = each((24, 21), (24, 42), (24, 50), (46, 50))
+  check_duplicated(depth, each(68..=73), differing)
+}
+
+// 100 million bases, 71% of them in pairs, read at 32x. Each peak's variance is twice its mean.
+const duplicated_wide: Str = embed "cases/duplicated_wide.histo"
+
+test "so they are with wide peaks, where the ordinary fit at the true depth is the best one" {
+  [found] = interpretations_of(duplicated_wide) else panic("expected one interpretation")
+  expect is_within(0.01, found.size, 1e8) and is_within(0.01, found.depth, 32.0)
+  expect (found.repeated_share - 0.71).abs() < 0.01
+}
+
+test "a plant that's up to 67% duplicated keeps its ordinary fits" {
+  found = interpretations_of(samples.duplicated(24.0, each(0.6, 0.67), each(0.21, 0.5)))
+  expect found.any(one => is_within(0.03, one.size, 1e8))
+  expect found.all(one => one.makeup is :ordinary)
+}
+
+test "an outbred plant that looks 70% duplicated at half its depth isn't fitted that way" {
+  found = interpretations_of(samples.duplicated(24.0, share: 0.0, differing: each(0.28, 0.3, 0.32)))
+  expect found.any(one => is_within(0.03, one.size, 1e8))
+  expect found.all(one => one.makeup is :ordinary)
 }
 
 // Expects one interpretation, with the line's size and depth, and returns it.

@@ -414,6 +414,19 @@ test "without --inbred, the same line passes for an outbred plant of half the si
   })
 }
 
+// 100 million bases, 69% of them in pairs and 1.1% differing, read at 24x.
+const duplicated: Str = embed "cases/duplicated.histo"
+
+test "a diploid that's 69% duplicated gets its true column beside the halved one" with scenarios {
+  with_tool(() => {
+    CommandResult { exit_code, stdout, .. } = run_command("", input: duplicated)
+    expect exit_code == 0
+    expect figures_in(stdout, "Genome size (bases)") is [_, size] and (size - 1e8).abs() <= 1e6
+    expect figures_in(stdout, "Word depth") == [12.0, 24.0]
+    expect figures_in(stdout, "Repeated share") is [_, share] and (share - 69.0).abs() <= 1.0
+  })
+}
+
 test "a ploidy outside 2 to 6 is refused" with scenarios {
   ploidy = each("7", "1", "0", "-4", "3.5", "four")
   with_tool(() => {

@@ -108,6 +108,11 @@ fn differing_bases(differing_words: F64, word_length: Int) -> F64? {
 
 pub fn Genome.is_mostly_paired(self) -> Bool { 2.0 * @families_of(2) > @unique_length }
 
+// The share of its bases that are in exactly two places.
+pub fn Genome.paired_share(self) -> F64 {
+  2.0 * @families_of(2) / (@unique_length + @repeated_length)
+}
+
 // Among the bases that are in up to four places, so that larger repeats don't dilute it.
 pub fn Genome.unique_share(self) -> F64 {
   @unique_length / [1, 2, 3, 4].sum(places => F64(places) * @families_of(places))
