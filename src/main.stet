@@ -20,6 +20,7 @@ data Options {
   ploidy: Ploidy = 2,  // how many chromosome sets the plant has
   target_depth: Positive?,  // the word depth that counts as enough (15 times the ploidy by default)
   inbred: Bool,  // the plant's chromosome copies differ in at most 0.1% of bases
+  expected_size: Positive?,  // the rough size of one chromosome set in bases, if you know it
 }
   where ploidy == 2 or not inbred,
     "--inbred can't go with --ploidy above 2. Size an inbred polyploid, such as wheat, with --inbred alone"
@@ -43,7 +44,14 @@ fn report_error(exit_code: u8, message: Str) -> u8 {
 // Only for main's claim.
 fn report_on(input: histogram.Histogram, options: Options) -> Text {
   outcome = estimate.from_histogram(input, options.word_length, options.inbred, options.ploidy)
-  report.write(input, outcome, options.word_length, options.target(), options.ploidy)
+  report.write(
+    input,
+    outcome,
+    options.word_length,
+    options.target(),
+    options.ploidy,
+    options.expected_size,
+  )
 }
 
 fn main() -> u8 {
@@ -72,7 +80,14 @@ fn main() -> u8 {
   }
 
   outcome = estimate.from_histogram(input, options.word_length, options.inbred, options.ploidy)
-  text = report.write(input, outcome, options.word_length, options.target(), options.ploidy)
+  text = report.write(
+    input,
+    outcome,
+    options.word_length,
+    options.target(),
+    options.ploidy,
+    options.expected_size,
+  )
   io.write_stdout(text) catch e {
     return report_error(exit_output_lost, "the output is incomplete: {e}")
   }

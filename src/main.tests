@@ -552,3 +552,100 @@ test "a polyploid's peak at an absurd depth is no crash" with scenarios {
     expect report_for(input, "--ploidy 3").contains("may not have 3 chromosome sets")
   })
 }
+
+// 480 million bases, read at 24x.
+const two_columns: Str = embed "cases/two_columns.histo"
+
+test "an expected size picks the column that's within a fifth of it, if any" with scenarios {
+  (size, subject, extra) = each(
+    ("599,694,346", "Nothing here", 150),
+    ("799,825,715", "Interpretation 1", 150),
+    ("799,825,714", "Nothing here", 150),
+    ("1", "Nothing here", 150),
+    ("9,223,372,036,854,775,807", "Nothing here", 150),
+  )
+
+  stdout = """
+    Halving the depth fits about as well or better, and the histogram can't choose between
+    these interpretations. An inbred line points to the one whose copies differ least.
+
+                                    Interpretation 1  Interpretation 2
+    Genome size (bases)                  959,790,858       479,755,476
+    Repeated share                             63.9%             28.6%
+    Bases differing between copies             0.00%             2.57%
+    Word depth                                 12.0x             24.0x
+      per chromosome copy                       6.0x             12.0x
+    Misfit                                     0.01%             0.06%
+
+    Word occurrences                  12,268,579,404    12,268,579,404
+      errors (valley at 3)               750,329,535       750,317,631
+      fitted peaks                    10,763,318,176    10,763,330,080
+      high tail (above 54)               754,931,693       754,931,693
+
+    {subject} matches the expected size of {size}.
+
+    More sequencing: needed. It takes {extra}% more reads to reach the target word depth of 30x.
+
+    """
+
+  digits = size.replace(",", "")
+  with_tool(() => {
+    expect run_command("--expected-size {digits}", input: two_columns) == CommandResult { stdout }
+  })
+}
+
+const capped_inbred: Str = embed "cases/capped_inbred.histo"
+
+test "a lone column's match comes between the table and the warnings" with scenarios {
+  stdout = """
+    Genome size (bases)                691,268,945
+    Repeated share                           34.2%
+    Bases differing between copies           0.00%
+    Word depth                               25.0x
+      per chromosome copy                    12.5x
+    Misfit                                   0.01%
+
+    Word occurrences                18,421,631,267
+      errors (valley at 6)           1,139,792,574
+      fitted peaks                  16,622,357,281
+      high tail (above 108)            659,481,412
+
+    The estimate matches the expected size of 700,000,000.
+
+    Warning: the histogram seems capped at 150, so the size and the repeated
+    share may be too low, and the differing bases too high. Check that the file is whole, or
+    count the words again with a higher cap.
+
+    More sequencing: needed. It takes 20% more reads to reach the target word depth of 30x.
+
+    """
+
+  with_tool(() => {
+    run = run_command("--inbred --expected-size 700000000", input: capped_inbred)
+    expect run == CommandResult { stdout }
+  })
+}
+
+test "an expected size leaves a report with no size as it is" with scenarios {
+  stdout = """
+    No size is given: there is no valley after the error spike.
+
+    Word occurrences: 1,081
+
+    More sequencing: needed, to bring the genome's peak clear of the errors.
+
+    """
+
+  with_tool(() => {
+    run = run_command("--expected-size 500000000", input: "1 900\n2 80\n3 7\n")
+    expect run == CommandResult { exit_code: 1, stdout }
+  })
+}
+
+test "an expected size that isn't a whole number from 1 to 2^63 - 1 is refused" with scenarios {
+  size = each("0", "-5", "9223372036854775808", "1.5", "5e8", "500M", "5,000", "5_000", "0x10", "")
+  with_tool(() => {
+    run = run_command("--expected-size {size}", input: "1 900\n2 80\n3 7\n")
+    expect run.exit_code == 2 and run.stdout == "" and run.stderr.contains("--expected-size")
+  })
+}

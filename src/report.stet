@@ -4,6 +4,7 @@ import ./advice { Advice }
 import ./estimate { Estimate, Interpretation }
 import ./histogram { Histogram }
 import ./landmarks { Landmarks, NoPeak }
+import ./matching
 import ./peaks { Ploidy }
 import ./warnings { Warning }
 
@@ -13,6 +14,7 @@ pub fn write(
   word_length: Int,
   target_depth: Int,
   ploidy: Ploidy = 2,
+  expected_size: Int? = none,
 ) -> Text {
   // A size that's too small for a plant never comes with "not needed".
   claim before describe(advised, _) {
@@ -42,7 +44,7 @@ pub fn write(
 
   paragraphs = match outcome {
     :no_size(reason) => without_size(input, reason)
-    :sized(marks, found) => with_size(input, marks, found, doubts, ploidy)
+    :sized(marks, found) => with_size(input, marks, found, doubts, ploidy, expected_size)
   }
 
   verdict = describe(advice.advise(outcome, doubts, F64(target_depth)), target_depth)
@@ -86,6 +88,7 @@ fn with_size(
   found: [Interpretation],
   doubts: [Warning],
   ploidy: Ploidy,
+  expected_size: Int?,
 ) -> List<Text> {
   var paragraphs = List<Text>()
   if found.size > 1 and ploidy > 2 {
@@ -101,6 +104,7 @@ fn with_size(
   }
 
   paragraphs.push(figures(marks, found, ploidy))
+  if expected_size is some(expected) { paragraphs.push(comparison(found, expected)) }
   for warning in doubts {
     invariant every shown: Warning {
       if warn_of(warning: shown) called { doubts.has(shown) }
@@ -110,6 +114,20 @@ fn with_size(
   }
 
   paragraphs
+}
+
+fn matching_column(found: [Interpretation], expected: Int) -> Int? {
+  matching.find(found.map(printed_size), expected)
+}
+
+fn comparison(found: [Interpretation], expected: Int) -> Text {
+  subject: Text = match matching_column(found, expected) {
+    none => "Nothing here"
+    some(_) if found.size == 1 => "The estimate"
+    some(at) => "Interpretation {at + 1}"
+  }
+
+  "{subject} matches the expected size of {expected.with_commas()}."
 }
 
 fn warn_of(warning: Warning, input: Histogram, ploidy: Ploidy) -> Text {

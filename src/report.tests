@@ -118,3 +118,10 @@ test "a polyploid's report has a row for all its sets, and its own wording" {
 
     """
 }
+
+test "a column is matched by its size as it's printed" {
+  (size, subject) = each((79_999_999.6, "The estimate"), (79_999_999.4, "Nothing here"))
+  found: List<Interpretation> = [Interpretation { ..made_up(20.0), size }]
+  expect write(sample(), :sized(marks, found), 21, 30, expected_size: 100_000_000)
+    .contains("\n\n{subject} matches the expected size of 100,000,000.\n\n")
+}
