@@ -2,7 +2,8 @@
 import ./estimate { Estimate }
 import ./warnings { Warning }
 
-// A factor says how many times the present reads would reach the target at the lowest depth.
+// A factor says how many times the present reads would reach the target. It's for the matching
+// column's depth if that falls short, and otherwise for the lowest.
 pub type Advice =
   | enough
   | more(factor: F64)
@@ -11,7 +12,13 @@ pub type Advice =
   | check_sample  // The peak may not be the plant's own.
   | unknown       // The fault is in the histogram, and may not be in the reads.
 
-pub fn advise(outcome: Estimate, doubts: [Warning], target_depth: F64) -> Advice {
+// `matched` is the position of the column that matches the expected size.
+pub fn advise(
+  outcome: Estimate,
+  doubts: [Warning],
+  target_depth: F64,
+  matched: Int? = none,
+) -> Advice {
   spec is_too_small = doubts.has(:too_small)
   spec is_doubted = is_too_small or doubts.has(:deeper_peak) or doubts.has(:misread_repeats)
   claim (result is :enough)
@@ -22,7 +29,8 @@ pub fn advise(outcome: Estimate, doubts: [Warning], target_depth: F64) -> Advice
   claim (result is :depends(_))
     == (outcome is :sized(_, all)
       and not is_doubted
-      and 0 < all.count(one => one.depth >= target_depth) < all.size)
+      and 0 < all.count(one => one.depth >= target_depth) < all.size
+      and not (matched is some(at) and all[at].depth < target_depth))
   claim (result is :check_sample)
     == (outcome is :sized(_, _) and is_doubted and result is not :enough)
 
@@ -35,6 +43,11 @@ pub fn advise(outcome: Estimate, doubts: [Warning], target_depth: F64) -> Advice
 
       // With these, the true depth can only be higher. So it can be enough, but not fall short.
       if doubts.has(:deeper_peak) or doubts.has(:misread_repeats) { return :check_sample }
+
+      // A match that reaches the target settles nothing, since another column still falls short.
+      if matched is some(at) and found[at].depth < target_depth {
+        return :more(target_depth / found[at].depth)
+      }
 
       shallowest = found.min_by(one => one.depth) else panic("one of them falls short")
       factor = target_depth / shallowest.depth

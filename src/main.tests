@@ -558,6 +558,7 @@ const two_columns: Str = embed "cases/two_columns.histo"
 
 test "an expected size picks the column that's within a fifth of it, if any" with scenarios {
   (size, subject, extra) = each(
+    ("599,694,345", "Interpretation 2", 25),
     ("599,694,346", "Nothing here", 150),
     ("799,825,715", "Interpretation 1", 150),
     ("799,825,714", "Nothing here", 150),
@@ -647,5 +648,60 @@ test "an expected size that isn't a whole number from 1 to 2^63 - 1 is refused" 
   with_tool(() => {
     run = run_command("--expected-size {size}", input: "1 900\n2 80\n3 7\n")
     expect run.exit_code == 2 and run.stdout == "" and run.stderr.contains("--expected-size")
+  })
+}
+
+const shallow_hexaploid: Str = embed "cases/shallow_hexaploid.histo"
+
+test "a polyploid is matched by one set's size, and buys reads by that column" with scenarios {
+  stdout = """
+    More than one depth fits about as well, and the histogram can't choose between
+    these interpretations.
+
+                                    Interpretation 1  Interpretation 2  Interpretation 3
+    Genome size (bases)                1,064,680,978       483,133,764       149,582,632
+      all 6 sets                       6,388,085,868     2,898,802,584       897,495,792
+    Repeated share                             86.4%             29.8%              8.6%
+    Bases differing between copies             2.34%             1.19%             5.53%
+    Word depth                                  8.4x             17.6x             48.7x
+      per chromosome copy                       1.4x              2.9x              8.1x
+    Misfit                                     0.65%             0.02%             0.36%
+
+    Word occurrences                   9,586,074,988     9,586,074,988     9,586,074,988
+      errors (valley at 11)              648,611,398     1,069,176,431     2,293,921,668
+      fitted peaks                     8,937,463,590     8,516,898,557     7,292,153,320
+      high tail (above 175)                        0                 0                 0
+
+    Interpretation 2 matches the expected size of 500,000,000.
+
+    More sequencing: needed. It takes 412% more reads to reach the target word depth of 90x.
+
+    """
+
+  with_tool(() => {
+    run = run_command("--ploidy 6 --expected-size 500000000", input: shallow_hexaploid)
+    expect run == CommandResult { stdout }
+  })
+}
+
+test "a match is measured against the target that's given" with scenarios {
+  (target, verdict) = each(
+    (12, "not needed."),
+    (24, "it depends on the interpretation. At the lowest depth, it takes 100% more"),
+    (36, "needed. It takes 50% more"),
+  )
+
+  with_tool(() => {
+    expect report_for(two_columns, "--expected-size 500000000 --target-depth {target} -k 31")
+      .contains("More sequencing: {verdict}")
+  })
+}
+
+test "a match doesn't make a doubtful peak the plant's own" with scenarios {
+  (input, size) = each((chloroplast, 130_000), (contaminated, 1_600_000_000))
+  with_tool(() => {
+    shown = report_for(input, "--expected-size {size}")
+    expect shown.contains(" matches the expected size") and not shown.contains("Nothing here")
+    expect shown.ends_with("so check the sample first.")
   })
 }

@@ -47,7 +47,13 @@ pub fn write(
     :sized(marks, found) => with_size(input, marks, found, doubts, ploidy, expected_size)
   }
 
-  verdict = describe(advice.advise(outcome, doubts, F64(target_depth)), target_depth)
+  matched = if outcome is :sized(_, found) and expected_size is some(expected) {
+    matching_column(found, expected)
+  } else {
+    none
+  }
+
+  verdict = describe(advice.advise(outcome, doubts, F64(target_depth), matched), target_depth)
   paragraphs.join("\n\n") + "\n\nMore sequencing: {verdict}.\n"
 }
 

@@ -70,12 +70,16 @@ type Millions = Int where 1 <= it <= 100
 data Column { millions: Millions, depth: Tenths, fits_poorly: Bool, is_mostly_paired: Bool }
 type Columns = List<Column> where 1 <= it.size <= 3
 
+fn Column.interpretation(self) -> Interpretation {
+  Interpretation {
+    ..made_up(F64(@depth) / 10.0, if @fits_poorly { 900 } else { 100 }),
+    size: 1e6 * F64(@millions),
+    is_mostly_paired: @is_mostly_paired,
+  }
+}
+
 test "the last line is firm only as far as the warnings above it allow" (columns: Columns) {
-  found = columns.map(column => Interpretation {
-    ..made_up(F64(column.depth) / 10.0, if column.fits_poorly { 900 } else { 100 }),
-    size: 1e6 * F64(column.millions),
-    is_mostly_paired: column.is_mostly_paired,
-  })
+  found = columns.map(column => column.interpretation())
 
   // These rows add no warning, or that of a cap, a deeper peak or misread repeats.
   for rows in ["50 4", "50 17", "200 50\n1000 1", "1500 4"] {
@@ -124,4 +128,40 @@ test "a column is matched by its size as it's printed" {
   found: List<Interpretation> = [Interpretation { ..made_up(20.0), size }]
   expect write(sample(), :sized(marks, found), 21, 30, expected_size: 100_000_000)
     .contains("\n\n{subject} matches the expected size of 100,000,000.\n\n")
+}
+
+// The columns have 520, 260 and 130 million bases.
+test "the reads go by a match that falls short, and one that doesn't is never enough alone" {
+  (millions, verdict) = each(
+    (520, "needed. It takes 200% more"),
+    (260, "needed. It takes 50% more"),
+    (130, "it depends on the interpretation. At the lowest depth, it takes\n200% more"),
+    (900, "it depends on the interpretation. At the lowest depth, it takes\n200% more"),
+  )
+
+  found = [10.0, 20.0, 40.0].map(depth => made_up(depth))
+  expect write(sample(), :sized(marks, found), 21, 30, expected_size: millions * 1_000_000)
+    .contains("More sequencing: {verdict}")
+}
+
+test "an expected size adds one paragraph, and changes no more than the reads to buy" (
+  columns: Columns,
+  expected: Millions,
+  ploidy: Ploidy,
+) {
+  outcome: Estimate = :sized(marks, columns.map(column => column.interpretation()))
+  for rows in ["50 4", "50 17", "200 50\n1000 1", "1500 4"] {
+    input = histogram.parse("1 1000\n10 500\n{rows}")
+    plain = write(input, outcome, 21, 30, ploidy)
+    for millions in [expected] + columns.map(column => column.millions) {
+      shown = write(input, outcome, 21, 30, ploidy, millions * 1_000_000)
+      var paragraphs = shown.cut_text("More sequencing").0.split_text("\n\n").list()
+      table_end = paragraphs.find_where(one => one.contains("high tail")) else panic("no table")
+      expect paragraphs.remove(table_end + 1).contains("matches the expected size")
+      expect paragraphs.join("\n\n") == plain.cut_text("More sequencing").0
+      for verdict in ["not needed", "% more reads", "check the sample"] {
+        expect shown.contains(verdict) == plain.contains(verdict)
+      }
+    }
+  }
 }
