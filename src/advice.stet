@@ -19,6 +19,8 @@ pub fn advise(
   target_depth: F64,
   matched: Int? = none,
 ) -> Advice {
+  require if matched is some(at) { outcome is :sized(_, all) and 0 <= at < all.size }
+
   spec is_too_small = doubts.has(:too_small)
   spec is_doubted = is_too_small or doubts.has(:deeper_peak) or doubts.has(:misread_repeats)
   claim (result is :enough)
@@ -33,6 +35,11 @@ pub fn advise(
       and not (matched is some(at) and all[at].depth < target_depth))
   claim (result is :check_sample)
     == (outcome is :sized(_, _) and is_doubted and result is not :enough)
+  claim if outcome is :sized(_, all) and not is_doubted and matched is some(at) {
+    if all[at].depth < target_depth {
+      result is :more(factor) and identical(factor, target_depth / all[at].depth)
+    }
+  }
 
   match outcome {
     :no_size(:no_valley | :minor_peak) => :more_to_find_peak

@@ -37,6 +37,24 @@ pub fn write(
     extra_reads never called
   }
 
+  // If the matching column falls short, no other column's depth decides the reads to buy.
+  claim before extra_reads(factor) {
+    if outcome is :sized(_, found)
+        and expected_size is some(expected)
+        and matching_column(found, expected) is some(at)
+        and found[at].depth < F64(target_depth) {
+      identical(factor, F64(target_depth) / found[at].depth)
+    }
+  }
+
+  // The table and the warnings are the estimate's own, whatever size is expected.
+  claim before with_size(_, shown_marks, shown, warned, shown_ploidy, _) {
+    outcome is :sized(marks, found)
+      and identical((shown_marks, shown_ploidy), (marks, ploidy))
+      and identical(shown, found[..])
+      and warned == warnings.find(input, marks, found, word_length, ploidy)
+  }
+
   doubts: List<Warning> = match outcome {
     :no_size(_) => []
     :sized(marks, found) => warnings.find(input, marks, found, word_length, ploidy)
@@ -96,6 +114,15 @@ fn with_size(
   ploidy: Ploidy,
   expected_size: Int?,
 ) -> List<Text> {
+  // An expected size adds one paragraph between the table and the warnings, and changes neither.
+  spec table_at = if found.size > 1 { 1 } else { 0 }
+  spec warnings_at = table_at + if expected_size is none { 1 } else { 2 }
+  claim result.size == warnings_at + doubts.size
+  claim result[table_at] == figures(marks, found, ploidy)
+  claim every at, warning in doubts {
+    result[warnings_at + at] == warning_paragraph(warning, input, ploidy)
+  }
+
   var paragraphs = List<Text>()
   if found.size > 1 and ploidy > 2 {
     paragraphs.push("""
@@ -116,7 +143,7 @@ fn with_size(
       if warn_of(warning: shown) called { doubts.has(shown) }
     }
 
-    paragraphs.push("Warning: {warn_of(warning, input, ploidy)}")
+    paragraphs.push(warning_paragraph(warning, input, ploidy))
   }
 
   paragraphs
@@ -134,6 +161,10 @@ fn comparison(found: [Interpretation], expected: Int) -> Text {
   }
 
   "{subject} matches the expected size of {expected.with_commas()}."
+}
+
+fn warning_paragraph(warning: Warning, input: Histogram, ploidy: Ploidy) -> Text {
+  "Warning: {warn_of(warning, input, ploidy)}"
 }
 
 fn warn_of(warning: Warning, input: Histogram, ploidy: Ploidy) -> Text {
