@@ -32,6 +32,7 @@ input.
 | `--ploidy N` | 2 | How many chromosome sets the plant has, from 2 to 6. |
 | `--target-depth N` | 15 times the ploidy | The word depth that counts as enough. One that you give isn't scaled. |
 | `--inbred` | | The plant's chromosome copies differ in at most 0.1% of bases. It's refused with a ploidy above 2. |
+| `--expected-size N` | | The rough size of one chromosome set, in bases: a whole number from 1 to 2^63 - 1. |
 
 It exits with 0 if it gives a size, 1 if it gives none, 2 for bad input or options, and 3 if its
 output was lost.
@@ -51,6 +52,26 @@ output was lost.
   the true depth can only be higher, so it's "not needed" if the depth shown is enough, and otherwise
   "unknown". Other warnings don't affect it.
 
+## A size that you already know
+If you have a rough size, as from flow cytometry, give it with `--expected-size 500000000`. It's for
+one chromosome set, whatever the ploidy, and works with all the other options. A column matches if
+its printed size is from 80% to 120% of yours, inclusive. If several are, the nearest in bases
+matches, or the first on a tie. One of these follows the table, before any warning. The second is for
+a lone column.
+
+    Interpretation 2 matches the expected size of 500,000,000.
+    The estimate matches the expected size of 500,000,000.
+    Nothing here matches the expected size of 500,000,000.
+
+If the matching column falls short of the target, more sequencing is "needed", and the reads to buy
+go by that column's depth. The advice is the same as without the option in these cases:
+- Nothing matches.
+- The match reaches the target. While another column falls short, that's still "it depends", with
+  the reads that the lowest depth would take, and never "not needed".
+- A warning says that the peak may not be the plant's own.
+
+Your size never changes the table, a warning, the exit code or a report with no size.
+
 ## Inbred lines
 A heavily duplicated inbred line has the very histogram of an outbred plant of half the size, so say
 which it is with `--inbred`. Then only interpretations whose copies differ in at most 0.1% of bases
@@ -66,7 +87,8 @@ need. It usually gets the warning of a duplicated genome, but not if its copies 
 
 ## Polyploids
 Give `--ploidy 3` for a banana, 4 for a potato or 6 for a sweet potato. The command doesn't guess it.
-Size an inbred polyploid, such as wheat, with `--inbred` alone. With a ploidy N above 2:
+**Size a polyploid whose copies are alike with `--inbred` alone,** and likewise an inbred one, such as
+wheat. With a ploidy N above 2:
 - The size and the repeated share are still one set's, and a row such as `all 4 sets` has N times the
   size. The differing bases are the average over every two copies. The copies may differ equally, or
   come in closer pairs, as a hybrid's do, with an odd one standing alone.
@@ -112,7 +134,8 @@ The rest were seen on simulated data. The command hasn't been tried on real read
 - **A polyploid whose copies are alike** (0.1% or less) loses its column if its repeats pass for the
   peaks of copies that differ. Then it gets one Nth of its size and N times its depth, mostly with no
   warning, and may be told that it needs no more sequencing. That was seen in triploids from 60%
-  repeats, and with words of 31 bases in triploids from 43% and in a tetraploid at 68%.
+  repeats, and with words of 31 bases in triploids from 43% and in a tetraploid at 68%. Size it with
+  `--inbred` alone.
 - **A polyploid whose copies group in other ways,** such as three close ones and a distant one, can
   get up to N times its size, not always with a warning. So can one whose histogram is capped below
   its word depth. A shallower contaminant can make it tens of times too high, with a warning.
@@ -164,8 +187,14 @@ Each of these holds for every run that finishes.
   unless you set the target, when a word depth is under 15 times the ploidy.
   Otherwise, it's to check the sample exactly when there's that warning, or one of a deeper peak or of
   misread repeats, and a report with any of the three never has an amount of reads to buy. Without
-  them, it's "it depends" exactly when only some interpretations reach the target. How many more reads
-  it takes is only tested.
+  them, it's "it depends" exactly when only some interpretations reach the target, and no matching
+  column falls short. If one does, the reads to buy come from the target divided by its depth. The
+  amount in other cases, and its rounding to a percentage, are only tested.
+- **Expected size.** Among the columns' sizes, there's a match exactly when one is within a fifth of
+  yours, and it's the nearest, or the first on a tie. The table and the warnings are the same with
+  any expected size as with none, and it adds one paragraph between them. That the sizes compared are
+  the printed ones, that paragraph's words, and that a report with no size stays the same are only
+  tested.
 - **Warnings.** A size is warned of as a poor fit exactly when every interpretation's misfit is above
   5%, as capped exactly when over 16 words are at or just before the last depth, as duplicated exactly
   when an interpretation was fitted that way or all are marked as mostly in pairs, and as too small

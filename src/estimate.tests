@@ -349,7 +349,7 @@ test "a clean polyploid gets a column with its size and depth" (
   })
 }
 
-// This is the open question in NOTES.md.
+// README.md says to size such a plant with --inbred alone.
 test "a triploid with identical copies can lose its column to the rule on lookalikes" {
   plant = Polyploid {
     ploidy: 3,
@@ -362,4 +362,5 @@ test "a triploid with identical copies can lose its column to the rule on lookal
 
   [found] = interpretations_of(plant.histogram(), ploidy: 3) else panic("expected one column")
   expect is_within(0.01, found.size, 1e8 / 3.0)
+  _ = check_inbred(plant.histogram(), 1e8, 45.0)
 }

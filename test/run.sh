@@ -41,6 +41,12 @@ tr -d , < out | awk '
   END { exit !(size > 22.48e9 && size < 22.52e9 && total > 9e11 && parts == total) }
 ' || { cat out; exit 1; }
 
+# An expected size adds its paragraph to that report, and nothing else.
+grep . out > plain
+expect_exit 0 "$PROGRAM" --expected-size 20000000000 large
+expect_text out 'The estimate matches the expected size of 20,000,000,000.'
+grep . out | grep -v 'expected size' | diff plain -
+
 # Said to be inbred, its one-copy peak holds the unique words, so it has twice the size.
 expect_exit 0 "$PROGRAM" --inbred large
 expect_text out 'More sequencing: needed. It takes 50% more reads'
