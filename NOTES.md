@@ -2,6 +2,7 @@
 
 ## Open questions about the spec
 - **May a matching column alone make more sequencing "not needed"?** The ticket has the reads to buy go by the column that matches `--expected-size`, but doesn't lift rules 4 and 10. They clash when that column reaches the target and another falls short, as with a match at 40x beside a column at 20x. There we keep the rules, so the advice is as without the option: "it depends", with the reads that the lowest depth would take.
+- **May the reports of diploids that are over 75% duplicated change too?** The ticket wants the check on any duplicated share back in full, but lets only reports near 69% to 72% change. About one in a thousand of that check's inputs fails for another, older reason: from 77% duplicated, the best ordinary fit can miss the depth by more than the 10% that a duplicated fit searches. Examples are 70x, 77% and 12% of words differing, or 55x, 82% and 13%. We kept both those reports and the full check, so it will fail if it draws one. README.md lists these, and the cases beside 68% to 75% that we left for the same reason.
 
 ## Rules that must always hold
 1. The word occurrences given to errors, fitted peaks and the high tail add up exactly to my input's total.

@@ -129,8 +129,9 @@ The rest were seen on simulated data. The command hasn't been tried on real read
 - **A diploid with two to four times as many bases in two places as in one** can get a size up to 6%
   too high, or a repeated share up to 7 points low. That was seen with wide peaks at 75% to 77%
   duplicated, and at under 68% in plants that have other repeats too.
-- **A diploid with only 5% of its bases unique,** 87% in two places and 8% in three, got half its size
-  or less, with the warning of a poor fit.
+- **A diploid that's 77% or more duplicated,** whose copies differ by 0.6% to 0.8%, read at about 50x
+  or more, can get a size up to 6% too high, or rarely only about half its size. Each one seen had the
+  warning of a poor fit.
 - **A polyploid whose copies are alike** (0.1% or less) loses its column if its repeats pass for the
   peaks of copies that differ. Then it gets one Nth of its size and N times its depth, mostly with no
   warning, and may be told that it needs no more sequencing. That was seen in triploids from 60%

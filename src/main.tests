@@ -427,6 +427,14 @@ test "a diploid that's 69% duplicated gets its true column beside the halved one
   })
 }
 
+// Their sizes are over 3% too high. Mending that is an open question in NOTES.md.
+test "a more duplicated diploid whose depth is missed is warned of as a poor fit" with scenarios {
+  (depth, share, differing) = each((70.0, 0.77, 0.12), (55.0, 0.82, 0.13), (55.0, 0.9, 0.15))
+  with_tool(() => {
+    expect report_for(samples.duplicated(depth, share, differing)).contains("the peaks fit poorly")
+  })
+}
+
 test "a ploidy outside 2 to 6 is refused" with scenarios {
   ploidy = each("7", "1", "0", "-4", "3.5", "four")
   with_tool(() => {
