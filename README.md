@@ -157,55 +157,60 @@ The rest were seen on simulated data. The command hasn't been tried on real read
   duplicated plant's can be 50% too high.
 
 ## What's proved
-Each of these holds for every run that finishes.
+Each of these holds for every run that finishes. They're about the figures that the command works
+out. **That those are close to your plant's isn't proved,** and REVIEWS.md has cases where they
+aren't. Nor is the wording: that the report shows every figure, warning and piece of advice, each in
+its place, is only tested.
 - **Input.** A histogram is accepted exactly when each line is skipped or has two whole numbers, no
-  depth is given twice, there's at least one word occurrence, and nothing is above 2^63 - 1. A refusal
-  names the first line at fault, if there is one. Each line of an accepted histogram counts once, at
-  its own depth. Which lines are skipped, and the wording of a refusal, are only tested.
-- **Sums.** In every interpretation, errors, fitted peaks and the high tail add up exactly to the
-  total of the input's lines, and the tail is exactly the rows beyond the depth that's shown.
-  With a ploidy above 2, that's beyond 1.5 times every word depth. Where it is otherwise, and the
-  split between errors and peaks, are only tested.
+  depth is given twice, and the total of word occurrences is from 1 to 2^63 - 1, with no number above
+  that. A refusal names the first line at fault, if there is one. Each line of an accepted histogram
+  counts once, at its own depth. Which lines are skipped is only tested.
+- **Sums.** In every column, errors, fitted peaks and the high tail add up exactly to the input's
+  total. The high tail is exactly the rows beyond the depth in its label. With a ploidy above 2,
+  that's beyond 1.5 times every column's word depth. A diploid's boundary, the split between errors
+  and peaks, and working out the size from them are only tested.
 - **Valley.** A size is given only if the counts fall and then rise again, each by over four standard
-  deviations of counting noise. The rise is between medians of three rows. That the fall starts at
-  the error spike, that a valley which is there is found, and the other reasons for giving no size
-  are only tested.
-- **A diploid's columns.** Fits are tried near the best one's depth, half of it and twice it. Each that's
-  about as good as the best of the three becomes an interpretation, with its own depth and misfit. No
-  other does, and there's always at least one. The exception is a mostly duplicated genome at half
-  the depth, which can be shown but never rules out another fit. That a fit stays near the depth it
-  was asked for, that it's the best there, when a duplicated one is chosen, and its misfit are only
-  tested.
-- **A polyploid's columns.** Each is a fit that was tried and passed the rules for a column, with its
-  own depth and misfit. Each fit that passes has a column at about its depth. The rules themselves
-  (the margin, duplicated genomes and the reading that's left out), which fits are tried, the order,
-  and that no reading is shown twice are only tested.
-- **Inbred lines.** With `--inbred`, no interpretation's copies differ by more than 0.1%, give or take
-  a billionth for rounding. That's checked on every call, and a run that broke it would stop with no
+  deviations of counting noise. One odd row doesn't count as a rise. That the fall starts at the
+  error spike, that a real valley is found, and the other reasons for giving no size are only tested.
+- **A diploid's columns.** Three fits are compared: the best one found, one for half its depth and one
+  for twice its depth. The columns are exactly those that fit about as well as the best of the three,
+  and there's at least one. A mostly duplicated genome at half the depth never rules out another.
+  Finding the three fits and measuring their misfit are only tested, so a depth that would fit well
+  can still be missed.
+- **A polyploid's columns.** Each column is a fit that was tried and passed the rules for a column.
+  Each fit that passes is shown, or another at the same depth is. Those rules, what counts as the same
+  depth, which fits are tried, their order, and that none is shown twice are only tested.
+- **Inbred lines.** With `--inbred`, no column's copies differ by more than 0.1%, give or take a
+  billionth for rounding. That's checked on every call, and a run that broke it would stop with no
   report. That none does, and which peak is taken for the unique words, are only tested.
-- **Advice.** It's "not needed" exactly when there's a size, no warning that it's too small, and every
-  interpretation reaches the target. So it never is when every size is under 50 million bases, or,
-  unless you set the target, when a word depth is under 15 times the ploidy.
-  Otherwise, it's to check the sample exactly when there's that warning, or one of a deeper peak or of
-  misread repeats, and a report with any of the three never has an amount of reads to buy. Without
-  them, it's "it depends" exactly when only some interpretations reach the target, and no matching
-  column falls short. If one does, the reads to buy come from the target divided by its depth. The
-  amount in other cases, and its rounding to a percentage, are only tested.
-- **Expected size.** Among the columns' sizes, there's a match exactly when one is within a fifth of
-  yours, and it's the nearest, or the first on a tie. The table and the warnings are the same with
-  any expected size as with none, and it adds one paragraph between them. That the sizes compared are
-  the printed ones, that paragraph's words, and that a report with no size stays the same are only
-  tested.
-- **Warnings.** A size is warned of as a poor fit exactly when every interpretation's misfit is above
-  5%, as capped exactly when over 16 words are at or just before the last depth, as duplicated exactly
-  when an interpretation was fitted that way or all are marked as mostly in pairs, and as too small
-  exactly when every one is under 50 million bases. That marking, and the warnings of misread repeats
-  and of a deeper peak, are only tested.
+- **"Not needed".** You're never told that with no size, when every size is under 50 million bases, or
+  while a column's word depth is under the target. Unless you set it, the target is 15 times the
+  ploidy.
+- **Reads to buy.** You're never given an amount along with the warning of a size too small, a deeper
+  peak or misread repeats. If a column matches your expected size and falls short, any amount comes
+  from the target divided by that column's depth. Other amounts, and rounding, are only tested.
+- **Which advice.** With a size, it's the first of these that applies. The choice is proved, but that
+  it's made from the report's own warnings, target and match is only tested, beyond the two rules
+  above. So is the advice when there's no size.
+  1. Check the sample, if there's the warning of a size too small.
+  2. "Not needed", if every column reaches the target.
+  3. Check the sample, if there's the warning of a deeper peak or of misread repeats.
+  4. "Needed", if the matching column falls short.
+  5. "It depends", if some column reaches the target.
+  6. Otherwise "needed", which is only tested.
+- **Expected size.** There's a match exactly when a column's size is within a fifth of yours, and it's
+  the nearest, or the first on a tie. Your size adds one paragraph between the table and the warnings,
+  and changes neither. That the sizes compared are the printed ones, and that a report with no size
+  stays the same, are only tested.
+- **Warnings.** A report with a size has each of these exactly when its condition holds. The warnings
+  of misread repeats and of a deeper peak are only tested.
+  - Poor fit: every column's misfit is above 5%.
+  - Capped: over 16 words are at or just before the last depth.
+  - Too small: every size is under 50 million bases.
+  - Duplicated: a column was fitted as a duplicated genome, or every column is judged to have more
+    bases in two places than in one. That judgment is only tested.
 - **Output.** Apart from its help, the command writes to standard output only once, after the whole
   input is accepted, and what it writes is the report on that input with your options.
-
-The proofs stop where the estimate, the advice and the warnings are put into words. That the report
-shows them all, with each figure in its own column, is only tested.
 
 ## What's only tested
 Besides the parts named above: the exit codes, and the accuracy of the figures. On simulated reads of
