@@ -427,6 +427,32 @@ test "a diploid that's 69% duplicated gets its true column beside the halved one
   })
 }
 
+// Whether one column has both this size and this depth, give or take a share of each.
+fn has_column(report: Str, size: F64, depth: F64, within: F64) -> Bool {
+  at = figures_in(report, "Word depth").find_where(shown => (shown / depth - 1.0).abs() <= within)
+    else return false
+  (figures_in(report, "Genome size (bases)")[at] / size - 1.0).abs() <= within
+}
+
+// Each has 100 million bases, 4% of which differ, and was read at 40x. A twentieth of the first was
+// read at only 24x. 85% of the second was duplicated before both its chromosome copies changed.
+const uneven: Str = embed "cases/uneven.histo"
+const duplicated_then_changed: Str = embed "cases/duplicated_then_changed.histo"
+
+fn check_true_column_matches(input: Str) {
+  run = run_command("--expected-size 100000000", input: input)
+  expect run.exit_code == 0 and has_column(run.stdout, 1e8, 40.0, within: 0.03)
+  expect run.stdout.contains("Interpretation 2 matches the expected size")
+}
+
+test "an unevenly read diploid gets its true column" with scenarios {
+  with_tool(() => check_true_column_matches(uneven))
+}
+
+test "so does a duplicated diploid whose copies have both changed" with scenarios {
+  with_tool(() => check_true_column_matches(duplicated_then_changed))
+}
+
 // Their sizes are over 3% too high. Mending that is an open question in NOTES.md.
 test "a more duplicated diploid whose depth is missed is warned of as a poor fit" with scenarios {
   (depth, share, differing) = each((70.0, 0.77, 0.12), (55.0, 0.82, 0.13), (55.0, 0.9, 0.15))
