@@ -1,5 +1,5 @@
 import ./advice
-import ./samples { Plant, Polyploid, Sequenced }
+import ./samples { Plant, Polyploid, Sequenced, ThinPart }
 
 fn interpretations_of(
   text: Str,
@@ -115,6 +115,61 @@ test "an outbred plant that looks 70% duplicated at half its depth isn't fitted 
   found = interpretations_of(samples.duplicated(24.0, share: 0.0, differing: each(0.28, 0.3, 0.32)))
   expect found.any(one => is_within(0.03, one.size, 1e8))
   expect found.all(one => one.makeup is :ordinary)
+}
+
+fn has_size_and_depth(found: [Interpretation], depth: F64, within: F64) -> Bool {
+  found.any(one => is_within(within, one.size, 1e8) and is_within(within, one.depth, depth))
+}
+
+type UnevenDepth = Int where 30 <= it <= 60
+type UnevenPerThousand = Int where 0 <= it <= 50
+type UnevenRepeatedPercent = Int where 0 <= it <= 50
+type FamilySize = Int where 2 <= it <= 6
+type ThinPercent = Int where 0 <= it <= 5
+type ThinDepthPercent = Int where 60 <= it <= 100
+
+test "an unevenly read diploid gets a column with its size and depth" (
+  depth: UnevenDepth,
+  differing: UnevenPerThousand,
+  repeated: UnevenRepeatedPercent,
+  families: [FamilySize; 2],
+  thin: ThinPercent,
+  thin_depth: ThinDepthPercent,
+) {
+  set_time_limit(120s)
+  places = families.map(size => Int(size))
+  sizes = samples.outbred_sizes(F64(differing) / 1000.0, F64(repeated) / 100.0, places)
+  drawn = ThinPart { share: F64(thin) / 100.0, relative_depth: F64(thin_depth) / 100.0 }
+  worst = ThinPart { share: 0.05, relative_depth: 0.6 }
+  for part in [drawn, worst] {
+    found = interpretations_of(samples.ideal(F64(depth) / 2.0, sizes, part))
+    expect has_size_and_depth(found, F64(depth), within: 0.03)
+  }
+}
+
+type ChangedDepth = Int where 30 <= it <= 70
+type ChangedPercent = Int where 60 <= it <= 90
+type ChangedPerThousand = Int where 5 <= it <= 40
+
+fn check_changed(depth: ChangedDepth, duplicated: ChangedPercent, differing: ChangedPerThousand) {
+  sizes = samples.outbred_sizes(F64(differing) / 1000.0, F64(duplicated) / 100.0, [2])
+  found = interpretations_of(samples.ideal(F64(depth) / 2.0, sizes))
+  expect has_size_and_depth(found, F64(depth), within: 0.05)
+}
+
+test "so does a diploid whose copies both changed after it was duplicated" (
+  depth: ChangedDepth,
+  duplicated: ChangedPercent,
+  differing: ChangedPerThousand,
+) {
+  set_time_limit(120s)
+  check_changed(depth, duplicated, differing)
+}
+
+// The model fits these worst in a band of shares that's too narrow for draws to be sure of hitting.
+test "so it does at every duplicated share" {
+  set_time_limit(120s)
+  check_changed(40, each(60..=90), each(20, 40))
 }
 
 // Expects one interpretation, with the line's size and depth, and returns it.

@@ -1,16 +1,19 @@
 // Histograms for the tests. Nothing here calls the program's own model.
 import random
 
+// A share of the genome that's read less deeply than the rest, as by GC bias.
+pub data ThinPart { share: F64 = 0.0, relative_depth: F64 = 1.0 }
+
 // Sharp Poisson peaks with `sizes` words at 1, 2, 3... times `copy_depth`, after an error spike.
-pub fn ideal(copy_depth: F64, sizes: [F64]) -> Text {
+pub fn ideal(copy_depth: F64, sizes: [F64], thin: ThinPart = ThinPart {}) -> Text {
   last = (copy_depth * F64(sizes.size + 1) * 2.0).to_int_clamped(50)
-  var text = "", errors = sizes.sum() * 3.0, ln_factorial = 0.0
+  var text = "", errors = sizes.sum() * 3.0
   for depth in 1..=last {
-    ln_factorial += F64(depth).ln()
     var words = errors
     for index, size in sizes {
       mean = copy_depth * F64(index + 1)
-      words += size * (F64(depth) * mean.ln() - mean - ln_factorial).exp()
+      words += size * (1.0 - thin.share) * poisson(depth, mean)
+      words += size * thin.share * poisson(depth, mean * thin.relative_depth)
     }
 
     text.add("{depth} {words.to_fixed(0)}\n")
@@ -104,6 +107,18 @@ pub fn Polyploid.sizes(self) -> List<F64> {
   }
 
   sizes[1..]
+}
+
+// The peaks' sizes for a diploid whose copies have both changed since its repeats arose.
+pub fn outbred_sizes(differing_bases: F64, repeated_share: F64, families: List<Int>) -> List<F64> {
+  Polyploid {
+    ploidy: 2,
+    copy_depth: 1.0,
+    within_pairs: differing_bases,
+    between_pairs: differing_bases,
+    repeated_share,
+    families,
+  }.sizes()
 }
 
 fn add_families(edit sizes: [F64], families: F64, places: Int, kept_chances: [F64]) {
