@@ -23,6 +23,7 @@
 
 ## Other rules
 - "About as well" is a misfit of at most 1.25 times the best one, plus one percentage point. A fit is "clearly better" than one that doesn't do about as well.
+- Without `--inbred`, a diploid's fit is ruled out by one at a lower depth only if its misfit is over 1.25 times that one's, plus three points. A mostly duplicated fit has just the usual one point.
 - With `--inbred`, the first peak holds the words that are in one place, even if a later one is taller. A peak before the tallest is taken for it only if that fits clearly better, and it holds at least 5% of the bases that are in up to four places. A smaller one at half the depth, if it fits clearly better, gets a column beside the other.
 - With a ploidy above 2, fits within 10% of each other's depth are one reading, and the best is shown. "N times its depth" has the same leeway. A reading that's left out rules out no other.
 - With a ploidy above 2, a mostly duplicated reading is shown beside the best other one, unless they're at the same depth. Up to 70% of bases in two places needn't fit clearly better.
@@ -37,7 +38,7 @@
 - Before the valley, errors are the words that the peaks don't explain. From there to the tallest peak, they're the fitted foot of the spike.
 - A fit has more repeats of one copy number than unique words only if that's clearly better, and then there's a warning. At half the best depth, such a fit has to be clearly better than the best one too, and is shown beside it and never in its place.
 - A diploid's fit with 68% to 75% of all its bases in two places, and a tenth or more of its words differing, needn't be clearly better. It's enough that it has under half the misfit.
-- The warning of a duplicated genome is also given if every interpretation has more bases in two places than in one.
+- The warning of a duplicated genome is also given if every interpretation that fits about as well has more bases in two places than in one.
 - For a diploid, twice the best depth is tried as well as half, so a poor fit can have three interpretations. They're in order of depth, lowest first, and not of merit.
 - The differing bases are "too many to tell" if the copies share under 1% of their words.
 - There's a warning if every interpretation's misfit is above 5%.

@@ -45,8 +45,10 @@ output was lost.
   It's lower than the depth in bases. The negative binomial peaks are at multiples of one copy's
   depth, which is the word depth divided by the ploidy.
 - **Misfit** is the share of the words from the valley to the tail that the fit puts at a wrong depth.
-- **Two columns** mean that halving the depth fits about as well. That's usual for an inbred line,
-  which looks just like a plant of half the size whose copies differ greatly.
+- **Two columns** mean that halving the depth fits about as well, or better. That's usual for an
+  inbred line, which looks just like a plant of half the size whose copies differ greatly. Uneven
+  reading favors the lower depth, so without `--inbred` a diploid's higher depth stays until its misfit
+  is over 1.25 times the lower one's, plus three points. The lower misfit needn't be the true column.
 - **More sequencing** is "unknown" when the peak may not be the plant's own. That's always so with the
   warning of a size too small for a plant. With the warning of a deeper peak or of misread repeats,
   the true depth can only be higher, so it's "not needed" if the depth shown is enough, and otherwise
@@ -173,8 +175,9 @@ its place, is only tested.
   deviations of counting noise. One odd row doesn't count as a rise. That the fall starts at the
   error spike, that a real valley is found, and the other reasons for giving no size are only tested.
 - **A diploid's columns.** Three fits are compared: the best one found, one for half its depth and one
-  for twice its depth. The columns are exactly those that fit about as well as the best of the three,
-  and there's at least one. A mostly duplicated genome at half the depth never rules out another.
+  for twice its depth. The columns are exactly those whose misfit is at most 1.25 times each other's,
+  plus one point, and there's at least one. Against a lower depth that's three points, unless the fit
+  is mostly duplicated or you gave `--inbred`. If the lowest fit is mostly duplicated, it rules out none.
   Finding the three fits and measuring their misfit are only tested, so a depth that would fit well
   can still be missed.
 - **A polyploid's columns.** Each column is a fit that was tried and passed the rules for a column.
@@ -207,8 +210,8 @@ its place, is only tested.
   - Poor fit: every column's misfit is above 5%.
   - Capped: over 16 words are at or just before the last depth.
   - Too small: every size is under 50 million bases.
-  - Duplicated: a column was fitted as a duplicated genome, or every column is judged to have more
-    bases in two places than in one. That judgment is only tested.
+  - Duplicated: a column was fitted as a duplicated genome, or every column that fits about as well
+    as the best is judged to have more bases in two places than in one. That judgment is only tested.
 - **Output.** Apart from its help, the command writes to standard output only once, after the whole
   input is accepted, and what it writes is the report on that input with your options.
 

@@ -26,6 +26,11 @@ const max_borderline_share = 0.75
 // At half its depth, an outbred plant can have that share too, but with hardly any differing words.
 const min_borderline_differing = 0.1
 
+// These are misfits of one and three percentage points. Uneven reading alone can cost the true
+// depth a little over two.
+const usual_margin = 100
+const deeper_margin = 300
+
 // The best fit near the summit, between the fits at half and twice its depth. Twice the depth is
 // tried because the best fit may itself be the halved one.
 pub fn candidates(window: Window, summit: Int, is_inbred: Bool = false) -> [Fit; 3] {
@@ -96,23 +101,36 @@ fn is_borderline(genome: Genome) -> Bool {
 
 // A fit is ruled out only if another one is clearly better. A duplicated genome at half the depth
 // rules out nothing, since its extra peak may be a contaminant's.
-pub spec fn is_plausible(candidate: Fit, fits: [Fit]) -> Bool {
+pub spec fn is_plausible(candidate: Fit, fits: [Fit], is_inbred: Bool) -> Bool {
   every at, other in fits {
-    4 * candidate.misfit <= 5 * other.misfit + 400 or (at == 0 and other.makeup is :duplicated)
+    4 * candidate.misfit <= 5 * other.misfit + 400
+      or (at == 0 and other.makeup is :duplicated)
+      or (not is_inbred
+        and candidate.makeup is :ordinary
+        and candidate.curve.peaks.copy_depth > other.curve.peaks.copy_depth
+        and 4 * candidate.misfit <= 5 * other.misfit + 1200)
   }
 }
 
-pub fn keep_plausible(fits: [Fit; 3]) -> List<Fit> {
+pub fn keep_plausible(fits: [Fit; 3], is_inbred: Bool = false) -> List<Fit> {
   claim not result.is_empty()
-  claim identical(result, fits.filter(candidate => is_plausible(candidate, fits)))
+  claim identical(result, fits.filter(candidate => is_plausible(candidate, fits, is_inbred)))
 
-  var least = min(fits[1].misfit, fits[2].misfit)
-  if fits[0].makeup is :ordinary { least = min(least, fits[0].misfit) }
-  fits.filter(candidate => is_about_as_good(candidate.misfit, least))
+  rivals = if fits[0].makeup is :ordinary { fits[..] } else { fits[1..] }
+  fits.filter(candidate => not rivals.any(rival => rules_out(rival, candidate, is_inbred)))
+}
+
+// A lower depth has spare peaks, which soak up what the model lacks, such as uneven reading or a
+// family whose copies have all changed. So it has to win by more against an ordinary outbred plant.
+fn rules_out(rival: Fit, candidate: Fit, is_inbred: Bool) -> Bool {
+  is_deeper = candidate.curve.peaks.copy_depth > rival.curve.peaks.copy_depth
+  is_favored = is_deeper and candidate.makeup is :ordinary and not is_inbred
+  margin = if is_favored { deeper_margin } else { usual_margin }
+  not is_about_as_good(candidate.misfit, rival.misfit, margin)
 }
 
 // With millions of words, a test of significance would tell any two fits apart by flaws that the
-// model has anyway. So the margin is a quarter of the best misfit, and one percentage point more.
-pub fn is_about_as_good(misfit: fit.Misfit, best: fit.Misfit) -> Bool {
-  misfit <= best + best / 4 + 100
+// model has anyway. So this allows a quarter of the best misfit, and a fixed margin more.
+pub fn is_about_as_good(misfit: fit.Misfit, best: fit.Misfit, margin: Int = usual_margin) -> Bool {
+  misfit <= best + best / 4 + margin
 }

@@ -23,6 +23,36 @@ test "a first peak that's the tallest may be one copy or two" {
 
 expect is_about_as_good(600, 400) and not is_about_as_good(601, 400)
 
+// The depths that are kept, of made-up fits at 10, 20 and 40 that have these misfits.
+fn kept_depths(
+  misfits: [fit.Misfit; 3],
+  is_inbred: Bool = false,
+  deepest: fit.Makeup = :ordinary,
+) -> List<F64> {
+  input = histogram.parse(samples.ideal(20.0, [4e7, 8e7]))
+  found = Window(input, landmarks.find(input)).fit_near(20.0, rival_leeway)
+  var fits = [found, found, found]
+  for at, depth in [10.0, 20.0, 40.0] {
+    fits[at].curve.peaks.copy_depth = depth
+    fits[at].misfit = misfits[at]
+  }
+
+  fits[2].makeup = deepest
+  keep_plausible(fits, is_inbred).map(kept => kept.curve.peaks.copy_depth)
+}
+
+test "a deeper fit has a margin of three points, and a shallower one has one point" {
+  expect kept_depths([600, 400, 800]) == [10.0, 20.0, 40.0]
+  expect kept_depths([601, 400, 801]) == [20.0]
+  expect kept_depths([400, 800, 801]) == [10.0, 20.0]
+}
+
+test "a deeper fit has only one point if it's duplicated, or the plant is inbred" {
+  (is_inbred, deepest) = each((true, fit.Makeup.ordinary), (false, fit.Makeup.duplicated))
+  expect kept_depths([601, 400, 600], is_inbred, deepest) == [20.0, 40.0]
+  expect kept_depths([601, 400, 601], is_inbred, deepest) == [20.0]
+}
+
 type CopyDepth = Int where 12 <= it <= 120
 type Percent = Int where 0 <= it <= 60
 

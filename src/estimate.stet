@@ -63,7 +63,7 @@ pub fn from_histogram(
   claim if ploidy == 2 and result is :sized(marks, found) {
     allowed = max_differing_words(word_length, is_inbred)
     tried = depths.candidates(Window(input, marks, allowed), marks.summit, is_inbred)
-    plausible = tried.filter(fitted => depths.is_plausible(fitted, tried))
+    plausible = tried.filter(fitted => depths.is_plausible(fitted, tried, is_inbred))
     found.size == plausible.size and every at, one in found { describes(one, plausible[at], 2) }
   }
 
@@ -87,7 +87,7 @@ pub fn from_histogram(
   var marks = landmarks.find(input, ploidy) catch reason { return :no_size(reason) }
   window = Window(input, marks, max_differing_words(word_length, is_inbred), ploidy)
   fits = if ploidy == 2 {
-    depths.keep_plausible(depths.candidates(window, marks.summit, is_inbred))
+    depths.keep_plausible(depths.candidates(window, marks.summit, is_inbred), is_inbred)
   } else {
     readings.choose(readings.candidates(window, marks.summit, word_length), word_length)
   }

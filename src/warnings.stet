@@ -1,4 +1,5 @@
 // Decides which doubts go with a size.
+import ./depths
 import ./estimate { Interpretation }
 import ./histogram { Histogram }
 import ./landmarks { Landmarks }
@@ -31,8 +32,10 @@ pub fn find(
   claim if input.last_row().words > 16 { result.has(:capped) }
   claim result.has(:poor_fit) == (not any one in found { one.misfit <= 500 })
   claim result.has(:duplicated)
-    == ((any one in found { one.makeup is :duplicated })
-      or every one in found { one.is_mostly_paired })
+    == ((any one in found { one.makeup is :duplicated }) or every one in found {
+      one.is_mostly_paired or any other in found { 4 * one.misfit > 5 * other.misfit + 400 }
+    })
+
   claim result.has(:too_small) == (every one in found { one.size < 5e7 })
 
   var doubts = List<Warning>()
@@ -57,9 +60,14 @@ fn ends_abruptly(input: Histogram) -> Bool {
 }
 
 // An outbred plant looks mostly paired at half its depth. That's no cause for doubt while its true
-// depth is shown too, but a small stray peak is enough to rule that out.
+// depth fits about as well, but a small stray peak is enough to make that fit clearly worse.
 fn seems_duplicated(found: [Interpretation]) -> Bool {
-  found.any(one => one.makeup is :duplicated) or found.all(one => one.is_mostly_paired)
+  found.any(one => one.makeup is :duplicated)
+    or found.all(one => one.is_mostly_paired or is_clearly_beaten(one, found))
+}
+
+fn is_clearly_beaten(one: Interpretation, found: [Interpretation]) -> Bool {
+  found.any(other => not depths.is_about_as_good(one.misfit, other.misfit))
 }
 
 // A word has three misreadings for each of its bases. Those of a repeat with many identical copies
