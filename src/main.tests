@@ -453,6 +453,16 @@ test "so does a duplicated diploid whose copies have both changed" with scenario
   with_tool(() => check_true_column_matches(duplicated_then_changed))
 }
 
+// 500 million bases, 77% of them in pairs and 0.6% differing, read at 70x.
+const duplicated_deep: Str = embed "cases/duplicated_deep.histo"
+
+test "so does a diploid whose tallest peak holds its duplicated words" with scenarios {
+  with_tool(() => {
+    run = run_command("", input: duplicated_deep)
+    expect run.exit_code == 0 and has_column(run.stdout, 5e8, 70.0, within: 0.02)
+  })
+}
+
 // Their sizes are over 3% too high. Mending that is an open question in NOTES.md.
 test "a more duplicated diploid whose depth is missed is warned of as a poor fit" with scenarios {
   (depth, share, differing) = each((70.0, 0.77, 0.12), (55.0, 0.82, 0.13), (55.0, 0.9, 0.15))
