@@ -96,6 +96,12 @@ test "so they are just past the two thirds in pairs that an ordinary fit allows"
   check_duplicated(depth, each(68..=73), differing)
 }
 
+// Draws seldom land here. The peak of three copies leans on the tallest, which is that of four.
+test "so they are wherever the duplicated words make the tallest peak" {
+  set_time_limit(120s)
+  check_duplicated(each(55, 70, 80), each(77, 82, 90, 95), each(10..=17))
+}
+
 // 100 million bases, 71% of them in pairs, read at 32x. Each peak's variance is twice its mean.
 const duplicated_wide: Str = embed "cases/duplicated_wide.histo"
 
