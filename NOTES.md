@@ -2,7 +2,6 @@
 
 ## Open questions about the spec
 - **May a matching column alone make more sequencing "not needed"?** The ticket has the reads to buy go by the column that matches `--expected-size`, but doesn't lift rules 4 and 10. They clash when that column reaches the target and another falls short, as with a match at 40x beside a column at 20x. There we keep the rules, so the advice is as without the option: "it depends", with the reads that the lowest depth would take.
-- **May the reports of diploids that are over 75% duplicated change too?** The ticket wants the check on any duplicated share back in full, but lets only reports near 69% to 72% change. About one in a thousand of that check's inputs fails for another, older reason: from 77% duplicated, the best ordinary fit can miss the depth by more than the 10% that a duplicated fit searches. Examples are 70x, 77% and 12% of words differing, or 55x, 82% and 13%. We kept both those reports and the full check, so it will fail if it draws one. README.md lists these, and the cases beside 68% to 75% that we left for the same reason.
 
 ## Rules that must always hold
 1. The word occurrences given to errors, fitted peaks and the high tail add up exactly to my input's total.
@@ -38,6 +37,7 @@
 - Before the valley, errors are the words that the peaks don't explain. From there to the tallest peak, they're the fitted foot of the spike.
 - A fit has more repeats of one copy number than unique words only if that's clearly better, and then there's a warning. At half the best depth, such a fit has to be clearly better than the best one too, and is shown beside it and never in its place.
 - A diploid's fit with 68% to 75% of all its bases in two places, and a tenth or more of its words differing, needn't be clearly better. It's enough that it has under half the misfit.
+- Without `--inbred`, if a diploid's fits all have a misfit above 1%, its tallest peak is also read as words in two places. That's shown beside the best fit if it has under a quarter of each one's misfit, 68% or more of its bases in two places, and a tenth or more of its words differing.
 - The warning of a duplicated genome is also given if every interpretation that fits about as well has more bases in two places than in one.
 - For a diploid, twice the best depth is tried as well as half, so a poor fit can have three interpretations. They're in order of depth, lowest first, and not of merit.
 - The differing bases are "too many to tell" if the copies share under 1% of their words.

@@ -131,9 +131,6 @@ The rest were seen on simulated data. The command hasn't been tried on real read
 - **A diploid with two to four times as many bases in two places as in one** can get a size up to 6%
   too high, or a repeated share up to 7 points low. That was seen with wide peaks at 75% to 77%
   duplicated, and at under 68% in plants that have other repeats too.
-- **A diploid that's 77% or more duplicated,** whose copies differ by 0.6% to 0.8%, read at about 50x
-  or more, can get a size up to 6% too high, or rarely only about half its size. Each one seen had the
-  warning of a poor fit.
 - **A polyploid whose copies are alike** (0.1% or less) loses its column if its repeats pass for the
   peaks of copies that differ. Then it gets one Nth of its size and N times its depth, mostly with no
   warning, and may be told that it needs no more sequencing. That was seen in triploids from 60%
@@ -175,11 +172,12 @@ its place, is only tested.
   deviations of counting noise. One odd row doesn't count as a rise. That the fall starts at the
   error spike, that a real valley is found, and the other reasons for giving no size are only tested.
 - **A diploid's columns.** Three fits are compared: the best one found, one for half its depth and one
-  for twice its depth. The columns are exactly those whose misfit is at most 1.25 times each other's,
-  plus one point, and there's at least one. Against a lower depth that's three points, unless the fit
-  is mostly duplicated or you gave `--inbred`. If the lowest fit is mostly duplicated, it rules out none.
-  Finding the three fits and measuring their misfit are only tested, so a depth that would fit well
-  can still be missed.
+  for twice its depth. Without `--inbred`, one of the last two may give way to a mostly duplicated fit
+  with under a quarter of each one's misfit, which then comes first. The columns are exactly those
+  whose misfit is at most 1.25 times each other's, plus one point, and there's at least one. Against a
+  lower depth that's three points, unless the fit is mostly duplicated or you gave `--inbred`. If the
+  first fit is mostly duplicated, it rules out none. Finding the fits and measuring their misfit are
+  only tested, so a depth that would fit well can still be missed.
 - **A polyploid's columns.** Each column is a fit that was tried and passed the rules for a column.
   Each fit that passes is shown, or another at the same depth is. Those rules, what counts as the same
   depth, which fits are tried, their order, and that none is shown twice are only tested.

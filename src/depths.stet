@@ -18,22 +18,51 @@ const inbred_summit_places = [1.0, 1.5, 2.0, 3.0, 4.0]
 // they make a share of about 2% at most.
 const min_inbred_unique_share = 0.05
 
-// With this share of its bases in two places, a genome is just past the two thirds that an ordinary
-// fit allows. That fit then has wrong figures, even if no other is clearly better.
-const min_borderline_share = 0.68
+// Between these shares of its bases in two places, a genome is just past the two thirds that an
+// ordinary fit allows. That fit then has wrong figures, even if no other is clearly better.
+const min_paired_share = 0.68
 const max_borderline_share = 0.75
 
 // At half its depth, an outbred plant can have that share too, but with hardly any differing words.
-const min_borderline_differing = 0.1
+const min_outbred_differing = 0.1
 
 // These are misfits of one and three percentage points. Uneven reading alone can cost the true
 // depth a little over two.
 const usual_margin = 100
 const deeper_margin = 300
 
+// Reading the summit as four copies can halve a contaminated sample's misfit. A genome that really
+// is duplicated gains far more than this factor.
+const min_four_copy_gain = 4
+
+// The fits to compare, in order of depth. A duplicated genome's summit may hold the words with four
+// copies, and those with three can pull the best fit so far off that half its depth misses the true
+// one. So that reading gets its own search, and goes before the two fits that are next in depth.
+pub fn candidates(window: Window, summit: Int, is_inbred: Bool = false) -> [Fit; 3] {
+  spec usual = around_best(window, summit, is_inbred)
+  claim identical(result, usual)
+    or (not is_inbred
+      and result[0].makeup is :duplicated
+      and (every one in usual { 4 * result[0].misfit < one.misfit })
+      and (identical(result[1..], usual[..2]) or identical(result[1..], usual[1..])))
+
+  fits = around_best(window, summit, is_inbred)
+  if is_inbred or fits.any(one => is_about_as_good(one.misfit, 0)) { return fits }
+
+  as_four_copies = window.fit_near(F64(summit) / 4.0, search_leeway, :duplicated)
+  is_far_better = fits.all(one => min_four_copy_gain * as_four_copies.misfit < one.misfit)
+  if not is_far_better or not is_paired_and_outbred(as_four_copies.curve.genome) { return fits }
+
+  if fits[0].curve.peaks.copy_depth > search_leeway * as_four_copies.curve.peaks.copy_depth {
+    [as_four_copies, fits[0], fits[1]]
+  } else {
+    [as_four_copies, fits[1], fits[2]]
+  }
+}
+
 // The best fit near the summit, between the fits at half and twice its depth. Twice the depth is
 // tried because the best fit may itself be the halved one.
-pub fn candidates(window: Window, summit: Int, is_inbred: Bool = false) -> [Fit; 3] {
+fn around_best(window: Window, summit: Int, is_inbred: Bool) -> [Fit; 3] {
   spec middle = result[1].curve.peaks.copy_depth
   claim is_fit_near(result[0], window, middle / 2.0)
   claim is_fit_near(result[2], window, middle * 2.0)
@@ -95,8 +124,11 @@ fn or_duplicated(window: Window, take ordinary: Fit, copy_depth: F64, to_beat: f
 }
 
 fn is_borderline(genome: Genome) -> Bool {
-  min_borderline_share <= genome.paired_share() <= max_borderline_share
-    and genome.differing >= min_borderline_differing
+  is_paired_and_outbred(genome) and genome.paired_share() <= max_borderline_share
+}
+
+fn is_paired_and_outbred(genome: Genome) -> Bool {
+  genome.paired_share() >= min_paired_share and genome.differing >= min_outbred_differing
 }
 
 // A fit is ruled out only if another one is clearly better. A duplicated genome at half the depth

@@ -21,6 +21,12 @@ test "a first peak that's the tallest may be one copy or two" {
   expect depths_for([1e8, each(1e7, 6e7)]) == [20.0, 40.0]
 }
 
+// With the contaminant for its first peak, the summit could be read as four copies.
+test "a contaminant at a quarter of the summit's depth doesn't cost a plant its own" {
+  expect depths_for([each(7e6, 2e7), each(0.0, 5e7), 0.0, 7.5e7])
+    .any(depth => { (depth - 80.0).abs() <= 2.0 })
+}
+
 expect is_about_as_good(600, 400) and not is_about_as_good(601, 400)
 
 // The depths that are kept, of made-up fits at 10, 20 and 40 that have these misfits.

@@ -463,11 +463,12 @@ test "so does a diploid whose tallest peak holds its duplicated words" with scen
   })
 }
 
-// Their sizes are over 3% too high. Mending that is an open question in NOTES.md.
-test "a more duplicated diploid whose depth is missed is warned of as a poor fit" with scenarios {
+test "such a diploid is warned of as duplicated, and not as a poor fit" with scenarios {
   (depth, share, differing) = each((70.0, 0.77, 0.12), (55.0, 0.82, 0.13), (55.0, 0.9, 0.15))
   with_tool(() => {
-    expect report_for(samples.duplicated(depth, share, differing)).contains("the peaks fit poorly")
+    shown = run_command("", input: samples.duplicated(depth, share, differing)).stdout
+    expect has_column(shown, 1e8, depth, within: 0.01)
+    expect shown.contains("most of the genome duplicated") and not shown.contains("fit poorly")
   })
 }
 
