@@ -729,6 +729,46 @@ test "a polyploid is matched by one set's size, and buys reads by that column" w
   })
 }
 
+// 500 million bases, read at 45x.
+const deep_match: Str = embed "cases/deep_match.histo"
+
+test "a match that reaches the target needs no more reads" with scenarios {
+  stdout = """
+    Halving the depth fits about as well or better, and the histogram can't choose between
+    these interpretations. An inbred line points to the one whose copies differ least.
+
+                                    Interpretation 1  Interpretation 2
+    Genome size (bases)                  999,978,448       499,986,609
+    Repeated share                             68.9%             20.0%
+    Bases differing between copies             0.00%             2.00%
+    Word depth                                 22.5x             45.0x
+      per chromosome copy                      11.3x             22.5x
+    Misfit                                     0.01%             0.01%
+
+    Word occurrences                  23,965,398,815    23,965,398,815
+      errors (valley at 5)             1,465,440,999     1,465,440,995
+      fitted peaks                    21,966,430,934    21,966,430,938
+      high tail (above 99)               533,526,882       533,526,882
+
+    Interpretation 2 matches the expected size of 500,000,000.
+
+    More sequencing: not needed. Interpretation 2 reaches the target word depth of 30x.
+
+    """
+
+  with_tool(() => {
+    expect run_command("--expected-size 500000000", input: deep_match) == CommandResult { stdout }
+  })
+}
+
+test "nor does a polyploid's that reaches the target that's given" with scenarios {
+  with_tool(() => {
+    shown = report_for(shallow_hexaploid, "--ploidy 6 --target-depth 48 --expected-size 150000000")
+    expect shown.contains("Interpretation 3 matches")
+    expect shown.ends_with(": not needed. Interpretation 3 reaches the target word depth of 48x.")
+  })
+}
+
 test "a match is measured against the target that's given" with scenarios {
   (target, verdict) = each(
     (12, "not needed."),
