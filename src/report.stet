@@ -47,6 +47,15 @@ pub fn write(
     }
   }
 
+  // If it reaches the target, there are no reads to buy.
+  claim before extra_reads(_) {
+    if outcome is :sized(_, found)
+        and expected_size is some(expected)
+        and matching_column(found, expected) is some(at) {
+      not (found[at].depth >= F64(target_depth))
+    }
+  }
+
   // The table and the warnings are the estimate's own, whatever size is expected.
   claim before with_size(_, shown_marks, shown, warned, shown_ploidy, _) {
     outcome is :sized(marks, found)
