@@ -1,24 +1,25 @@
 # Notes
 
 ## Open questions about the spec
-- **May a matching column alone make more sequencing "not needed"?** The ticket has the reads to buy go by the column that matches `--expected-size`, but doesn't lift rules 4 and 10. They clash when that column reaches the target and another falls short, as with a match at 40x beside a column at 20x. There we keep the rules, so the advice is as without the option: "it depends", with the reads that the lowest depth would take.
+None.
 
 ## Rules that must always hold
 1. The word occurrences given to errors, fitted peaks and the high tail add up exactly to my input's total.
 2. If there's no valley after the error spike, I'm given no size.
 3. If half the depth fits about as well, I'm shown both interpretations, unless `--inbred` or rule 11 rules one out. One that needs a mostly duplicated genome has to fit clearly better, since it can match any histogram. The exceptions, both near 70% duplicated, are under "Other rules".
-4. I'm never told that I've sequenced enough while an interpretation that I'm shown falls short.
+4. I'm never told that I've sequenced enough while my matching column falls short, or, with no match, while any column does.
 5. Outside the cases that README.md lists under "Where the figures can be wrong", one interpretation's size, repeated share, difference between the copies and depth are close to my plant's real ones, if I gave its true ploidy.
 6. A histogram with a damaged line, no words or too large a total is refused, with the line at fault if there is one, and is never partly used. One that only seems cut short is used, with a warning.
 7. If I say that my plant is inbred, I'm never shown copies that differ by more than 0.1%.
 8. When a warning says that the peak may not be my plant's (a size too small, a deeper peak or misread repeats), I'm never given an amount of reads to buy.
 9. I'm never told "not needed" when every size that I'm shown is too small for a plant.
-10. Unless I set the target, I'm never told "not needed" while a column's word depth is under 15 times my ploidy.
+10. Unless I set the target, I'm never told "not needed" while my matching column's word depth, or with no match any column's, is under 15 times my ploidy.
 11. With a ploidy N above 2, I'm shown, once each, every reading of the tallest peak as 1 to N copies that fits about as well. The exception is one with at most 0.1% differing, if one at N times its depth fits about as well with at most 5% differing.
 12. With a ploidy above 2, every column's high tail starts beyond 1.5 times its word depth.
 13. Without `--ploidy`, I get the report for a diploid, exactly as with `--ploidy 2`.
 14. My expected size never changes the table or a warning, or a report with no size.
 15. Without `--expected-size`, my report says nothing of a match, and the reads to buy go by the lowest depth.
+16. I'm never quoted reads to buy when my matching column reaches the target.
 
 ## Other rules
 - "About as well" is a misfit of at most 1.25 times the best one, plus one percentage point. A fit is "clearly better" than one that doesn't do about as well.

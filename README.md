@@ -66,10 +66,14 @@ a lone column.
     Nothing here matches the expected size of 500,000,000.
 
 If the matching column falls short of the target, more sequencing is "needed", and the reads to buy
-go by that column's depth. The advice is the same as without the option in these cases:
+go by that column's depth. If it reaches the target and another column falls short, you're told:
+
+    More sequencing: not needed. Interpretation 2 reaches the target word depth of 30x.
+
+So a wrong size can get a wrong "not needed". The advice is the same as without the option in these
+cases:
 - Nothing matches.
-- The match reaches the target. While another column falls short, that's still "it depends", with
-  the reads that the lowest depth would take, and never "not needed".
+- Every column reaches the target.
 - A warning says that the peak may not be the plant's own.
 
 Your size never changes the table, a warning, the exit code or a report with no size.
@@ -185,18 +189,19 @@ its place, is only tested.
   billionth for rounding. That's checked on every call, and a run that broke it would stop with no
   report. That none does, and which peak is taken for the unique words, are only tested.
 - **"Not needed".** You're never told that with no size, when every size is under 50 million bases, or
-  while a column's word depth is under the target. Unless you set it, the target is 15 times the
-  ploidy.
-- **Reads to buy.** You're never given an amount along with the warning of a size too small, a deeper
-  peak or misread repeats. If a column matches your expected size and falls short, any amount comes
-  from the target divided by that column's depth. Other amounts, and rounding, are only tested.
+  while your matching column's word depth is under the target, or with no match, while any column's
+  is. Unless you set it, the target is 15 times the ploidy.
+- **Reads to buy.** You're never given an amount when your matching column reaches the target, or
+  along with the warning of a size too small, a deeper peak or misread repeats. If the match falls
+  short, any amount comes from the target divided by that column's depth. Other amounts, and rounding,
+  are only tested.
 - **Which advice.** With a size, it's the first of these that applies. The choice is proved, but that
   it's made from the report's own warnings, target and match is only tested, beyond the two rules
   above. So is the advice when there's no size.
   1. Check the sample, if there's the warning of a size too small.
   2. "Not needed", if every column reaches the target.
   3. Check the sample, if there's the warning of a deeper peak or of misread repeats.
-  4. "Needed", if the matching column falls short.
+  4. With a match, "not needed" if that column reaches the target, and "needed" if it falls short.
   5. "It depends", if some column reaches the target.
   6. Otherwise "needed", which is only tested.
 - **Expected size.** There's a match exactly when a column's size is within a fifth of yours, and it's

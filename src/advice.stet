@@ -3,9 +3,10 @@ import ./estimate { Estimate }
 import ./warnings { Warning }
 
 // A factor says how many times the present reads would reach the target. It's for the matching
-// column's depth if that falls short, and otherwise for the lowest.
+// column's depth if there is one, and otherwise for the lowest.
 pub type Advice =
   | enough
+  | match_is_enough(at: Int)  // Another column falls short.
   | more(factor: F64)
   | depends(factor: F64)  // Some of the interpretations reach the target.
   | more_to_find_peak
@@ -32,7 +33,14 @@ pub fn advise(
     == (outcome is :sized(_, all)
       and not is_doubted
       and 0 < all.count(one => one.depth >= target_depth) < all.size
-      and not (matched is some(at) and all[at].depth < target_depth))
+      and matched is none)
+  claim (result is :match_is_enough(_))
+    == (outcome is :sized(_, all)
+      and not is_doubted
+      and matched is some(at)
+      and all[at].depth >= target_depth
+      and not every one in all { one.depth >= target_depth })
+  claim if result is :match_is_enough(at) { matched == at }
   claim (result is :check_sample)
     == (outcome is :sized(_, _) and is_doubted and result is not :enough)
   claim if outcome is :sized(_, all) and not is_doubted and matched is some(at) {
@@ -51,8 +59,8 @@ pub fn advise(
       // With these, the true depth can only be higher. So it can be enough, but not fall short.
       if doubts.has(:deeper_peak) or doubts.has(:misread_repeats) { return :check_sample }
 
-      // A match that reaches the target settles nothing, since another column still falls short.
-      if matched is some(at) and found[at].depth < target_depth {
+      if matched is some(at) {
+        if found[at].depth >= target_depth { return :match_is_enough(at) }
         return :more(target_depth / found[at].depth)
       }
 

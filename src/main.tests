@@ -771,8 +771,8 @@ test "nor does a polyploid's that reaches the target that's given" with scenario
 
 test "a match is measured against the target that's given" with scenarios {
   (target, verdict) = each(
-    (12, "not needed."),
-    (24, "it depends on the interpretation. At the lowest depth, it takes 100% more"),
+    (12, "not needed. The reads reach"),
+    (24, "not needed. Interpretation 2 reaches the target word depth of 24x."),
     (36, "needed. It takes 50% more"),
   )
 

@@ -19,14 +19,23 @@ pub fn write(
   // A size that's too small for a plant never comes with "not needed".
   claim before describe(advised, _) {
     if outcome is :sized(_, found) and every one in found { one.size < 5e7 } {
-      advised is not :enough
+      advised is not :enough | :match_is_enough(_)
     }
   }
 
-  // Nor does a column whose word depth is under the target.
+  // Nor does a column whose word depth is under the target, unless a match reaches it.
   claim before describe(advised, _) {
     if advised is :enough {
       outcome is :sized(_, found) and every one in found { one.depth >= F64(target_depth) }
+    }
+  }
+
+  claim before describe(advised, _) {
+    if advised is :match_is_enough(at) {
+      outcome is :sized(_, found)
+        and expected_size is some(expected)
+        and matching_column(found, expected) == at
+        and found[at].depth >= F64(target_depth)
     }
   }
 
@@ -88,6 +97,7 @@ fn describe(verdict: Advice, target_depth: Int) -> Text {
   target = "the target word depth of {target_depth}x"
   match verdict {
     :enough => "not needed. The reads reach {target}"
+    :match_is_enough(at) => "not needed. Interpretation {at + 1} reaches {target}"
     :more(factor) => "needed. It takes {extra_reads(factor)} to reach {target}"
     :depends(factor) => """
       it depends on the interpretation. At the lowest depth, it takes

@@ -131,11 +131,11 @@ test "a column is matched by its size as it's printed" {
 }
 
 // The columns have 520, 260 and 130 million bases.
-test "the reads go by a match that falls short, and one that doesn't is never enough alone" {
+test "the advice goes by the matching column, or with none by the lowest depth" {
   (millions, verdict) = each(
     (520, "needed. It takes 200% more"),
     (260, "needed. It takes 50% more"),
-    (130, "it depends on the interpretation. At the lowest depth, it takes\n200% more"),
+    (130, "not needed. Interpretation 3 reaches the target word depth of 30x.\n"),
     (900, "it depends on the interpretation. At the lowest depth, it takes\n200% more"),
   )
 
@@ -144,7 +144,7 @@ test "the reads go by a match that falls short, and one that doesn't is never en
     .contains("More sequencing: {verdict}")
 }
 
-test "an expected size adds one paragraph, and changes no more than the reads to buy" (
+test "an expected size adds one paragraph, and changes no more than the advice" (
   columns: Columns,
   expected: Millions,
   ploidy: Ploidy,
@@ -159,7 +159,14 @@ test "an expected size adds one paragraph, and changes no more than the reads to
       table_end = paragraphs.find_where(one => one.contains("high tail")) else panic("no table")
       expect paragraphs.remove(table_end + 1).contains("matches the expected size")
       expect paragraphs.join("\n\n") == plain.cut_text("More sequencing").0
-      for verdict in ["not needed", "% more reads", "check the sample"] {
+      matched = matching.find(columns.map(column => Int(column.millions)), millions)
+      if matched is some(at) and columns[at].depth >= 300 and plain.contains("it depends") {
+        expect shown.contains(": not needed. Interpretation {at + 1} reaches the target")
+        expect not shown.contains("% more reads")
+        continue
+      }
+
+      for verdict in ["not needed", "The reads reach", "% more reads", "check the sample"] {
         expect shown.contains(verdict) == plain.contains(verdict)
       }
     }
