@@ -142,6 +142,25 @@ test "each other reason for giving no size has its own message and advice" with 
   })
 }
 
+// 500 million bases that are mostly repeats, read at 60x.
+const repetitive: Str = embed "cases/repetitive.histo"
+
+test "a minor peak with a plant's worth of words doesn't call for more reads" with scenarios {
+  stdout = """
+    No size is given: the peak after the valley is too small to be the genome's.
+
+    Word occurrences: 36,341,495,247
+
+    More sequencing: unknown. The peak may not be the plant's own, so check the sample first.
+
+    """
+
+  arguments = each("", "--inbred", "--ploidy 3", "--expected-size 500000000")
+  with_tool(() => {
+    expect run_command(arguments, input: repetitive) == CommandResult { exit_code: 1, stdout }
+  })
+}
+
 test "a peak at an absurd depth is a poor fit, and not a crash" with scenarios {
   depth = each(10, 15, 22) * 10_000_000_000_000_000
   input = "1 900\n{depth} 20\n{depth + 1} 20\n{depth + 2} 1\n"
