@@ -1,5 +1,6 @@
-// These tests make up their interpretations, to reach mixtures that a fit seldom gives.
+// Most of these tests make up their interpretations, to reach mixtures that a fit seldom gives.
 import ./ledger
+import ./samples
 
 const marks = Landmarks { spike: 1, valley: 3, summit: 10, peaks_end: 45 }
 
@@ -171,4 +172,42 @@ test "an expected size adds one paragraph, and changes no more than the advice" 
       }
     }
   }
+}
+
+// Returns none if the histogram gets a size.
+fn report_without_size(text: Str, ploidy: Ploidy) -> Text? {
+  input = histogram.parse(text)
+  _ = landmarks.find(input, ploidy) catch reason {
+    return write(input, :no_size(reason), 21, 30, ploidy)
+  }
+
+  none
+}
+
+type AmpleDepth = Int where 40 <= it <= 100
+type RepeatedPercent = Int where 60 <= it <= 85
+type Places = Int where 10 <= it <= 70
+
+test "a well-read plant whose repeats cost it a size isn't told to sequence more" (
+  depth: AmpleDepth,
+  repeated: RepeatedPercent,
+  places: Places,
+  ploidy: Ploidy,
+) {
+  text = samples.misread(F64(depth), F64(repeated) / 100.0, [places, 60], error_rate: 0.01)
+  shown = report_without_size(text, ploidy) else return
+  expect shown.contains("More sequencing: unknown")
+}
+
+type ThinTenths = Int where 1 <= it <= 15
+type ChloroplastPercent = Int where 0 <= it <= 15
+
+test "a thin plant is told to, with or without a chloroplast's peak" (
+  depth: ThinTenths,
+  chloroplast: ChloroplastPercent,
+  ploidy: Ploidy,
+) {
+  text = samples.skim(F64(depth) / 10.0, F64(chloroplast) / 100.0)
+  shown = report_without_size(text, ploidy) else panic("expected no size")
+  expect shown.contains("More sequencing: needed")
 }

@@ -138,9 +138,32 @@ fn add_families(edit sizes: [F64], families: F64, places: Int, kept_chances: [F6
 // 130,000, which has a share of the occurrences.
 pub fn skim(depth: F64, chloroplast_share: F64) -> Text {
   chloroplast_depth = 5e8 * depth * chloroplast_share / (1.0 - chloroplast_share) / 1.3e5
-  last = (2.0 * chloroplast_depth).to_int_clamped(100)
-  lines = List.filled_by(last, at => {
-    words = 5e8 * poisson(at + 1, depth) + 1.3e5 * poisson(at + 1, chloroplast_depth)
+  with_peaks([Peak { words: 5e8, depth }, Peak { words: 1.3e5, depth: chloroplast_depth }])
+}
+
+// An inbred line of 500 million bases. Each of these numbers of places has an equal part of its
+// repeats. A word has three misreadings for each base, and a repeat's are seen many times.
+pub fn misread(depth: F64, repeated_share: F64, families: [Int], error_rate: F64) -> Text {
+  var own: List<Peak> = [Peak { words: 5e8 * (1.0 - repeated_share), depth }]
+  for places in families {
+    words = 5e8 * repeated_share / F64(families.size * places)
+    own.push(Peak { words, depth: depth * F64(places) })
+  }
+
+  misreadings = own.map(peak => Peak {
+    words: peak.words * F64(3 * word_length),
+    depth: peak.depth * error_rate / (3.0 * (1.0 - error_rate)),
+  })
+
+  with_peaks(own + misreadings)
+}
+
+data Peak { words: F64, depth: F64 }
+
+fn with_peaks(peaks: [Peak]) -> Text {
+  deepest = peaks.max_by(peak => peak.depth) else panic("there's a peak")
+  lines = List.filled_by((2.0 * deepest.depth).to_int_clamped(100), at => {
+    words = peaks.sum(peak => peak.words * poisson(at + 1, peak.depth))
     "{at + 1} {words.to_fixed(0)}\n"
   })
 
