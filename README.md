@@ -53,6 +53,11 @@ output was lost.
   warning of a size too small for a plant. With the warning of a deeper peak or of misread repeats,
   the true depth can only be higher, so it's "not needed" if the depth shown is enough, and otherwise
   "unknown". Other warnings don't affect it.
+- **With no size,** more sequencing is "needed" if there's no valley, or the peak is too small to be
+  the genome's. Otherwise it's "unknown", as it is in these cases too:
+  - The peak is too small, but the rows from the valley up to the high tail hold at least 50 million
+    distinct words. That may be a well-read plant with many repeats, or a thin plant's repeats, so
+    check the sample.
 
 ## A size that you already know
 If you have a rough size, as from flow cytometry, give it with `--expected-size 500000000`. It's for

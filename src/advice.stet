@@ -2,6 +2,9 @@
 import ./estimate { Estimate }
 import ./warnings { Warning }
 
+// A minor peak with this many distinct words may be a well-read plant's, or a thin plant's repeats.
+const min_plant_words = 50_000_000
+
 // A factor says how many times the present reads would reach the target. It's for the matching
 // column's depth if there is one, and otherwise for the lowest.
 pub type Advice =
@@ -41,16 +44,24 @@ pub fn advise(
       and all[at].depth >= target_depth
       and not every one in all { one.depth >= target_depth })
   claim if result is :match_is_enough(at) { matched == at }
-  claim (result is :check_sample)
-    == (outcome is :sized(_, _) and is_doubted and result is not :enough)
+  claim if outcome is :sized(_, _) {
+    (result is :check_sample) == (is_doubted and result is not :enough)
+  }
+
+  claim if result is :check_sample { outcome is :sized(_, _) | :no_size(:minor_peak(_)) }
   claim if outcome is :sized(_, all) and not is_doubted and matched is some(at) {
     if all[at].depth < target_depth {
       result is :more(factor) and identical(factor, target_depth / all[at].depth)
     }
   }
 
+  claim if outcome is :no_size(:minor_peak(words)) {
+    if words >= 50_000_000 { result is :check_sample } else { result is :more_to_find_peak }
+  }
+
   match outcome {
-    :no_size(:no_valley | :minor_peak) => :more_to_find_peak
+    :no_size(:minor_peak(words)) if words >= min_plant_words => :check_sample
+    :no_size(:no_valley | :minor_peak(_)) => :more_to_find_peak
     :no_size(:no_spike | :cut_off) => :unknown
     :sized(_, found) => {
       if doubts.has(:too_small) { return :check_sample }

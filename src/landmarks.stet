@@ -16,7 +16,11 @@ pub data Landmarks {
   peaks_end: Int,  // The high tail is everything deeper than this.
 }
 
-pub type NoPeak = no_spike | no_valley | minor_peak | cut_off
+pub type NoPeak =
+  | no_spike
+  | no_valley
+  | minor_peak(words: Int)  // The distinct words from the valley up to the high tail.
+  | cut_off
 
 // The counts fall from the spike to the valley, and rise again to the summit. Neither the fall nor
 // the rise is just noise, and the rise isn't one odd row.
@@ -70,7 +74,9 @@ fn find_after(input: Histogram, spike: Int, ploidy: Ploidy) -> Landmarks {
   if is_capped(input) and not falls_by_half(input, summit) { fail NoPeak.cut_off }
 
   peaks_end = find_peaks_end(input, summit, ploidy)
-  if is_minor_peak(input, valley, peaks_end) { fail NoPeak.minor_peak }
+  if is_minor_peak(input, valley, peaks_end) {
+    fail NoPeak.minor_peak(input.words_between(valley, peaks_end))
+  }
 
   Landmarks { spike, valley, summit, peaks_end }
 }

@@ -36,7 +36,7 @@ test "one missing row doesn't move the valley" {
 
 expect find(from_counts([9000, 900, 90, 9, 2, 0, 0, 4, 6, 5, 0, 1])) fails NoPeak.no_valley
 expect find(from_counts([1, 10, 90, 400, 900, 1000, 800, 300, 9])) fails NoPeak.no_spike
-expect find(from_counts([900_000, 90_000] + one_peak)) fails NoPeak.minor_peak
+expect find(from_counts([900_000, 90_000] + one_peak)) fails NoPeak.minor_peak(_)
 expect find(from_counts(one_peak[..8])) fails NoPeak.cut_off
 
 test "a pile in the last row is left to the high tail" {
@@ -47,7 +47,7 @@ test "a pile in the last row is left to the high tail" {
 
 test "a repeat's peak isn't taken for a genome that's still inside the spike" {
   spike: List<Int> = [9000, 6000, 5000, 4500, 4000, 3000, 2000]
-  expect find(from_counts(spike + one_peak[1..])) fails NoPeak.minor_peak
+  expect find(from_counts(spike + one_peak[1..])) fails NoPeak.minor_peak(_)
 }
 
 expect find(from_counts([900, 9, 0, 0, 0, 500, 0, 500, 0, 5, 0, 1])) fails NoPeak.no_valley
@@ -96,13 +96,13 @@ const small_peak = "10 1000\n11 1000\n12 987\n13 12"
 
 test "the spike may have five times the peaks' occurrences, and no more" {
   expect find(histogram.parse("1 165000\n{small_peak}")).valley == 2
-  expect find(histogram.parse("1 165001\n{small_peak}")) fails NoPeak.minor_peak
+  expect find(histogram.parse("1 165001\n{small_peak}")) fails NoPeak.minor_peak(_)
 }
 
 test "from depth 4, the spike may have half the peaks' occurrences, and no more" {
   spike = "1 9000\n2 8000\n3 7000"
   expect find(histogram.parse("{spike}\n4 4125\n{small_peak}")).valley == 5
-  expect find(histogram.parse("{spike}\n4 4126\n{small_peak}")) fails NoPeak.minor_peak
+  expect find(histogram.parse("{spike}\n4 4126\n{small_peak}")) fails NoPeak.minor_peak(_)
 }
 
 test "a capped histogram needs its peak to fall by half before the last row" {
@@ -114,6 +114,6 @@ test "a capped histogram needs its peak to fall by half before the last row" {
 
 test "a polyploid's later peaks count against the spike too" {
   input = histogram.parse("1 200000\n{small_peak}\n66 500\n67 5")
-  expect find(input) fails NoPeak.minor_peak
+  expect find(input) fails NoPeak.minor_peak(_)
   expect find(input, 6) == Landmarks { spike: 1, valley: 2, summit: 10, peaks_end: 135 }
 }

@@ -199,6 +199,15 @@ test "a well-read plant whose repeats cost it a size isn't told to sequence more
   expect shown.contains("More sequencing: unknown")
 }
 
+// The valley is at 3, and the high tail is beyond 27 for a diploid and 40 for a triploid.
+test "a minor peak needs 50 million words from the valley up to the high tail" {
+  (ploidy, last) = each((2, 27), (3, 40))
+  peak = "1 9000000000\n2 900\n3 1\n4 1\n5 15000000\n6 19999997\n7 15000000\n"
+  (depth, verdict) = each((last, "check the sample first"), (last + 1, "clear of the errors"))
+  shown = report_without_size("{peak}{depth} 1", ploidy) else panic("expected no size")
+  expect shown.contains("too small to be the genome's") and shown.ends_with("{verdict}.\n")
+}
+
 type ThinTenths = Int where 1 <= it <= 15
 type ChloroplastPercent = Int where 0 <= it <= 15
 
