@@ -161,6 +161,38 @@ test "a minor peak with a plant's worth of words doesn't call for more reads" wi
   })
 }
 
+// An inbred line that's read at 450x, with all its own words in the last row.
+const piled_at_cap: Str = embed "cases/piled_at_cap.histo"
+
+test "with no valley, a large pile at the cap calls for a new count" with scenarios {
+  (input, total, verdict) = each(
+    (
+      piled_at_cap,
+      "34,350,000,252",
+      "unknown. Count the words again, and keep the whole histogram",
+    ),
+    (
+      "1 12000\n2 480\n3 15\n255 17\n",
+      "17,340",
+      "needed, to bring the genome's peak clear of the errors",
+    ),
+  )
+
+  stdout = """
+    No size is given: there is no valley after the error spike.
+
+    Word occurrences: {total}
+
+    More sequencing: {verdict}.
+
+    """
+
+  arguments = each("", "--inbred", "--ploidy 6")
+  with_tool(() => {
+    expect run_command(arguments, input: input) == CommandResult { exit_code: 1, stdout }
+  })
+}
+
 test "a peak at an absurd depth is a poor fit, and not a crash" with scenarios {
   depth = each(10, 15, 22) * 10_000_000_000_000_000
   input = "1 900\n{depth} 20\n{depth + 1} 20\n{depth + 2} 1\n"
