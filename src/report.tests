@@ -220,3 +220,25 @@ test "a thin plant is told to, with or without a chloroplast's peak" (
   shown = report_without_size(text, ploidy) else panic("expected no size")
   expect shown.contains("More sequencing: needed")
 }
+
+// As a counter writes it when it piles all the deeper words in its last row.
+fn capped_at(cap: Int, whole: Str) -> Text {
+  input = histogram.parse(whole)
+  lines = List.filled_by(cap - 1, at => "{at + 1} {input.words_at(at + 1)}\n")
+  lines.join("") + "{cap} {input.words_between(cap, Int.max_value())}\n"
+}
+
+type Cap = Int where 10 <= it <= 255
+type DeepDepth = Int where 100 <= it <= 1000
+type DifferingPercent = Int where 0 <= it <= 50
+
+test "a deep sample whose cap costs it a size is told to count again" (
+  cap: Cap,
+  depth: DeepDepth,
+  differing: DifferingPercent,
+  ploidy: Ploidy,
+) {
+  whole = samples.duplicated(F64(depth), share: 0.3, differing: F64(differing) / 100.0)
+  shown = report_without_size(capped_at(cap, whole), ploidy) else return
+  expect shown.contains("More sequencing: unknown. Count the words again")
+}
