@@ -58,6 +58,8 @@ output was lost.
   - The peak is too small, but the rows from the valley up to the high tail hold at least 50 million
     distinct words. That may be a well-read plant with many repeats, or a thin plant's repeats, so
     check the sample.
+  - There's no valley, but the deepest row has over 16 words and over a quarter of the occurrences.
+    The genome may be piled up at the counter's cap, so count the words again.
 
 ## A size that you already know
 If you have a rough size, as from flow cytometry, give it with `--expected-size 500000000`. It's for

@@ -59,9 +59,14 @@ pub fn advise(
     if words >= 50_000_000 { result is :check_sample } else { result is :more_to_find_peak }
   }
 
+  claim if outcome is :no_size(:no_valley(is_piled_at_cap)) {
+    if is_piled_at_cap { result is :unknown } else { result is :more_to_find_peak }
+  }
+
   match outcome {
     :no_size(:minor_peak(words)) if words >= min_plant_words => :check_sample
-    :no_size(:no_valley | :minor_peak(_)) => :more_to_find_peak
+    :no_size(:no_valley(is_piled_at_cap)) if is_piled_at_cap => :unknown
+    :no_size(:no_valley(_) | :minor_peak(_)) => :more_to_find_peak
     :no_size(:no_spike | :cut_off) => :unknown
     :sized(_, found) => {
       if doubts.has(:too_small) { return :check_sample }

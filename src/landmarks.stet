@@ -18,7 +18,7 @@ pub data Landmarks {
 
 pub type NoPeak =
   | no_spike
-  | no_valley
+  | no_valley(is_piled_at_cap: Bool)
   | minor_peak(words: Int)  // The distinct words from the valley up to the high tail.
   | cut_off
 
@@ -67,10 +67,10 @@ pub fn find(input: Histogram, ploidy: Ploidy = 2) -> Landmarks {
 fn find_after(input: Histogram, spike: Int, ploidy: Ploidy) -> Landmarks {
   claim if succeeds { is_valley(input, result) }
 
-  valley = find_valley(input, spike) else fail NoPeak.no_valley
+  valley = find_valley(input, spike) else fail NoPeak.no_valley(is_piled_at_cap(input))
   if not is_clearly_more(input.words_at(spike), input.words_at(valley)) { fail NoPeak.no_spike }
 
-  summit = find_summit(input, valley) else fail NoPeak.no_valley
+  summit = find_summit(input, valley) else fail NoPeak.no_valley(is_piled_at_cap(input))
   if is_capped(input) and not falls_by_half(input, summit) { fail NoPeak.cut_off }
 
   peaks_end = find_peaks_end(input, summit, ploidy)
@@ -87,6 +87,15 @@ pub fn is_capped(input: Histogram) -> Bool {
   claim result == (input.last_row().words > 16)
 
   is_clearly_more(input.last_row().words, 0)
+}
+
+// Whether a cap's row holds so much of the reads that the genome's peak may be in it.
+fn is_piled_at_cap(input: Histogram) -> Bool {
+  spec deepest = input.last_row()
+  claim result == (deepest.words > 16 and 4 * deepest.depth * deepest.words > input.total)
+
+  last = input.last_row()
+  is_capped(input) and last.depth * last.words > input.total / 4
 }
 
 fn is_clearly_more(words: Count, than: Count) -> Bool {

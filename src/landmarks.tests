@@ -21,20 +21,20 @@ test "a gap in the rows is a valley" {
 
 test "counts that never rise have no valley" (counts: List<u32>) {
   falling = (counts.map(count => Int(count)) + [1]).sorted().reversed()
-  expect find(from_counts(falling)) fails NoPeak.no_valley
+  expect find(from_counts(falling)) fails NoPeak.no_valley(_)
 }
 
 test "one odd row doesn't make a valley, even a pile in the last" {
   var counts: List<Int> = [90000, 40000, 20000, 9000, 5000, 3000, 2000, 1000, 500]
   counts[each(3..9)] = each(0, 1_000_000)
-  expect find(from_counts(counts)) fails NoPeak.no_valley
+  expect find(from_counts(counts)) fails NoPeak.no_valley(_)
 }
 
 test "one missing row doesn't move the valley" {
   expect find(from_counts([20000, 0] + one_peak)).valley == 6
 }
 
-expect find(from_counts([9000, 900, 90, 9, 2, 0, 0, 4, 6, 5, 0, 1])) fails NoPeak.no_valley
+expect find(from_counts([9000, 900, 90, 9, 2, 0, 0, 4, 6, 5, 0, 1])) fails NoPeak.no_valley(_)
 expect find(from_counts([1, 10, 90, 400, 900, 1000, 800, 300, 9])) fails NoPeak.no_spike
 expect find(from_counts([900_000, 90_000] + one_peak)) fails NoPeak.minor_peak(_)
 expect find(from_counts(one_peak[..8])) fails NoPeak.cut_off
@@ -50,7 +50,7 @@ test "a repeat's peak isn't taken for a genome that's still inside the spike" {
   expect find(from_counts(spike + one_peak[1..])) fails NoPeak.minor_peak(_)
 }
 
-expect find(from_counts([900, 9, 0, 0, 0, 500, 0, 500, 0, 5, 0, 1])) fails NoPeak.no_valley
+expect find(from_counts([900, 9, 0, 0, 0, 500, 0, 500, 0, 5, 0, 1])) fails NoPeak.no_valley(_)
 
 // 100 is 4.08 standard deviations from 50, and 3.99 from 51.
 test "the fall has to be over four standard deviations" {
@@ -61,7 +61,7 @@ test "the fall has to be over four standard deviations" {
 
 test "the rise has to be over four standard deviations" {
   expect find(from_counts([900, 50, 50, 50, 100, 100, 100, 40, 5])).valley == 2
-  expect find(from_counts([900, 51, 51, 51, 100, 100, 100, 40, 5])) fails NoPeak.no_valley
+  expect find(from_counts([900, 51, 51, 51, 100, 100, 100, 40, 5])) fails NoPeak.no_valley(_)
 }
 
 expect is_clearly_more(Int.max_value(), 0)
@@ -88,7 +88,7 @@ test "a histogram that starts past depth 3 needs a peak four times as deep as it
   expect find(histogram.parse("5 900\n6 90\n19 500\n20 700\n21 400\n30 3")).spike == 5
   expect find(histogram.parse("5 900\n6 90\n18 500\n19 700\n20 400\n30 3")) fails NoPeak.no_spike
   expect find(histogram.parse("4 900\n5 90\n6 9")) fails NoPeak.no_spike
-  expect find(histogram.parse("3 900\n4 90\n5 9")) fails NoPeak.no_valley
+  expect find(histogram.parse("3 900\n4 90\n5 9")) fails NoPeak.no_valley(_)
 }
 
 // Its words have 33,000 occurrences.

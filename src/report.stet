@@ -119,7 +119,7 @@ fn without_size(input: Histogram, reason: NoPeak) -> List<Text> {
 }
 
 table explain(reason: NoPeak) -> Str {
-  :no_valley     => "there is no valley after the error spike"
+  :no_valley(_)  => "there is no valley after the error spike"
   :no_spike      => "the histogram has no error spike, and so no valley after one"
   :minor_peak(_) => "the peak after the valley is too small to be the genome's"
   :cut_off       => "the histogram stops in the middle of its main peak"

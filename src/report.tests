@@ -242,3 +242,15 @@ test "a deep sample whose cap costs it a size is told to count again" (
   shown = report_without_size(capped_at(cap, whole), ploidy) else return
   expect shown.contains("More sequencing: unknown. Count the words again")
 }
+
+test "with no valley, that takes a last row of over 16 words and over a quarter of the total" {
+  (text, verdict) = each(
+    ("1 5099\n100 17", "unknown. Count the words again"),
+    ("1 5100\n100 17", "needed"),
+    ("1 900\n100 16", "needed"),
+    ("1 900\n255 36000000000000000", "unknown. Count the words again"),
+  )
+
+  shown = report_without_size(text, 2) else panic("expected no size")
+  expect shown.contains("there is no valley") and shown.contains("More sequencing: {verdict}")
+}
