@@ -38,7 +38,7 @@ None.
 - Before the valley, errors are the words that the peaks don't explain. From there to the tallest peak, they're the fitted foot of the spike.
 - A fit has more repeats of one copy number than unique words only if that's clearly better, and then there's a warning. At half the best depth, such a fit has to be clearly better than the best one too, and is shown beside it and never in its place.
 - A diploid's fit with 68% to 75% of all its bases in two places, and a tenth or more of its words differing, needn't be clearly better. It's enough that it has under half the misfit.
-- Without `--inbred`, if a diploid's fits all have a misfit above 1%, its tallest peak is also read as words in two places. That's shown beside the best fit if it has under a quarter of each one's misfit, 68% or more of its bases in two places, and a tenth or more of its words differing.
+- Without `--inbred`, if a diploid's fits all have a misfit above 1%, its tallest peak is also read as words in two places. That's shown beside the best fit if it's clearly better than each one, with under a quarter of its misfit, and has 68% or more of its bases in two places and a tenth or more of its words differing.
 - The warning of a duplicated genome is also given if every interpretation that fits about as well has more bases in two places than in one.
 - For a diploid, twice the best depth is tried as well as half, so a poor fit can have three interpretations. They're in order of depth, lowest first, and not of merit.
 - The differing bases are "too many to tell" if the copies share under 1% of their words.

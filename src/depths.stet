@@ -50,7 +50,11 @@ pub fn candidates(window: Window, summit: Int, is_inbred: Bool = false) -> [Fit;
   if is_inbred or fits.any(one => is_about_as_good(one.misfit, 0)) { return fits }
 
   as_four_copies = window.fit_near(F64(summit) / 4.0, search_leeway, :duplicated)
-  is_far_better = fits.all(one => min_four_copy_gain * as_four_copies.misfit < one.misfit)
+  is_far_better = fits.all(one => {
+    not is_about_as_good(one.misfit, as_four_copies.misfit)
+      and one.misfit > min_four_copy_gain * as_four_copies.misfit
+  })
+
   if not is_far_better or not is_paired_and_outbred(as_four_copies.curve.genome) { return fits }
 
   if fits[0].curve.peaks.copy_depth > search_leeway * as_four_copies.curve.peaks.copy_depth {
