@@ -110,8 +110,9 @@ wheat. With a ploidy N above 2:
   usually has a second column, at half its depth.
 - A polyploid also looks like a plant of N times its size whose copies are alike. So a reading with at
   most 0.1% differing is left out, if one at N times its depth fits about as well with at most 5%.
-- A clean plant that's up to 70% repeats, with copies that differ by up to 3%, read at 15x a copy or
-  more, gets a column with its size and depth within 3%. The one known exception is listed below.
+- A clean plant that's up to 70% repeats of two to four copies, with chromosome copies that differ by
+  up to 3%, read at 15x a copy or more, usually gets a column with its size and depth within 3%. The
+  known exceptions are listed below.
 
 **A wrong N gives wrong figures, and not always a warning.** If the copies differ by 1.5%, it usually
 gives the size of all the sets together and one copy's depth, with 0.00% differing and the warning of
@@ -125,23 +126,32 @@ Chloroplast and mitochondrial words can't be told from repeats, so they add to t
 remove their reads first.
 
 The rest were seen on simulated data. The command hasn't been tried on real reads.
-- **Repeats with a hundred or more nearly identical copies.** The same misreadings recur, and pass
-  for the genome's words, so the errors come out too low. If they form the tallest peak, the size is
-  several times too high, and there's a warning. Short of that there may be none: the size can be 20%
-  too high, the repeated share several points too low, and the differing bases double. They can also
-  act as a contaminant does, below. Rarely there's no size, and more sequencing is asked for.
+- **Repeats with about 30 or more nearly identical copies.** The same misreadings recur, and pass for
+  the genome's words, so the errors come out too low. If they form the tallest peak, the size is 4 to
+  40 times too high, with a warning that a polyploid sometimes lacks. Short of that there may be none:
+  the size can be 20% too high, the repeated share several points too low, and the differing bases
+  double. They can also act as a contaminant does, below, or leave the plant with no size.
+- **Noisy reads.** With 5% or 6% of bases misread, there may be no size at any depth. At 1,000x with 3%
+  misread, a plant with no repeats got 160 times its size, with no warning.
+- **An unevenly read diploid** gets a column within 3% of its size and depth if at most a twentieth of
+  it was read thinly, at 60% of the depth or more. That's for 30x to 60x, up to 5% differing and up to
+  50% repeats. Beyond that it can get only two or four times its size, not always with a warning. So
+  can one whose repeats differ between the chromosome copies much less than the rest does.
+- **A diploid can get a spare column of half its size,** mostly if its copies hardly differ.
 - **An inbred line with more duplicated words than unique ones** has the very histogram of an outbred
   plant of half the size. Without `--inbred` it's taken for one, with no second column or warning. Its
-  depth comes out double, so it may be told that it needs no more sequencing when it does. From about
-  0.1% of bases differing between its copies, its true size is shown.
+  depth comes out double, so it may be told that it needs no more sequencing when it does.
+- **A diploid that's mostly in three places** can get a third of its size and a wrong "not needed",
+  with the warning of a poor fit. That was seen at 88% tripled, with 0.2% differing.
 - **With `--inbred`,** the same still happens to a line whose unique words are few enough to be
   differing ones: from 98% duplicated, or from 90% with words of 100 bases. A second column can
   appear from 95% duplicated, with words of over 80 bases, or with very wide or skewed peaks. Very
   wide peaks near 20x can put the size 6% off. An outbred plant gets twice its size, as above, and a
   shallower contaminant can pass for the first peak.
-- **A diploid with two to four times as many bases in two places as in one** can get a size up to 6%
-  too high, or a repeated share up to 7 points low. That was seen with wide peaks at 75% to 77%
-  duplicated, and at under 68% in plants that have other repeats too.
+- **A diploid that's 60% to 90% duplicated** gets a column within 5% of its size and depth, at 30x to
+  70x with 0.5% to 4% differing. Under 40x, very wide peaks, with a variance of 2.5 times their mean or
+  more, can put it 9% off, or rarely lose it. If its chromosome copies differ by several percent, the
+  repeated share can be 12 points too low, and the differing bases a third too high, with no warning.
 - **A polyploid whose copies are alike** (0.1% or less) loses its column if its repeats pass for the
   peaks of copies that differ. Then it gets one Nth of its size and N times its depth, mostly with no
   warning, and may be told that it needs no more sequencing. That was seen in triploids from 60%
@@ -150,9 +160,14 @@ The rest were seen on simulated data. The command hasn't been tried on real read
 - **A polyploid whose copies group in other ways,** such as three close ones and a distant one, can
   get up to N times its size, not always with a warning. So can one whose histogram is capped below
   its word depth. A shallower contaminant can make it tens of times too high, with a warning.
+- **A polyploid that's counted with a minimum depth of 10 to 20** can get a size 10% to 15% too low,
+  with no warning.
+- **A polyploid with wide peaks, at under 15x a copy,** can rarely lose its true column, not always with
+  a warning.
 - **A polyploid's repeats** can bring a warning though its figures are right: that of a duplicated
   genome if more bases are in two places than in one, that of a deeper peak if they mostly have one
-  copy number, or that of misread repeats, from about 25 copies in a hexaploid.
+  copy number, or that of misread repeats, from about 25 copies in a hexaploid. A diploid can get that
+  of a deeper peak from 50% repeats, and then no amount of reads to buy.
 - **A contaminant** at half the plant's depth or more adds to the size, and can double the differing
   bases, with no warning. One at a quarter of that depth or less can pass for the plant's first
   peak, and make the size two or more times too high. Then there's a warning, which a heavily
@@ -162,9 +177,19 @@ The rest were seen on simulated data. The command hasn't been tried on real read
 - **A plant read at 1.5x, with a contaminant of 70 million bases at 40x,** got figures for the
   contaminant, and "not needed", with no warning.
 - **A histogram that's capped or cut short** gives a size that's too low. There's a warning, unless
-  it ends where the words are already few and scattered.
+  it ends where the words are already few and scattered. A small whole one can get that warning too.
 - **A word depth under 25 with wide peaks** can give a size up to 15% too high. Under 15, a heavily
   duplicated plant's can be 50% too high.
+
+## Where more reads are asked for wrongly
+A size that's too high brings too large an order. Besides that:
+- **With no match, the lowest depth decides,** even if its column is false. A thin hexaploid that needed
+  88% more reads was told 1537%. Give `--expected-size` if you can.
+- **A well-read plant whose peak is "too small"** is still told "needed" if that has under 50 million
+  distinct words. A thin plant whose repeats have that many is only told to check the sample.
+- **A histogram that ends before its peak** is still told "needed" if its last row has at most a quarter
+  of the occurrences, as when the counter dropped the deeper words or the file was cut.
+- **Reads that were counted twice, or rows in steps of two or more,** get "no valley" and "needed".
 
 ## What's proved
 Each of these holds for every run that finishes. They're about the figures that the command works
@@ -204,13 +229,18 @@ its place, is only tested.
   are only tested.
 - **Which advice.** With a size, it's the first of these that applies. The choice is proved, but that
   it's made from the report's own warnings, target and match is only tested, beyond the two rules
-  above. So is the advice when there's no size.
+  above.
   1. Check the sample, if there's the warning of a size too small.
   2. "Not needed", if every column reaches the target.
   3. Check the sample, if there's the warning of a deeper peak or of misread repeats.
   4. With a match, "not needed" if that column reaches the target, and "needed" if it falls short.
   5. "It depends", if some column reaches the target.
   6. Otherwise "needed", which is only tested.
+- **Advice with no size.** For a peak that's too small, it's to check the sample from 50 million words,
+  and otherwise "needed". With no valley, it's to count again if the cap has a pile, and otherwise
+  "needed". The test for a pile is that the deepest row has over 16 words and over a quarter of the
+  occurrences. Which words are counted, that the advice is given that test's answer, and the advice
+  for the other reasons are only tested.
 - **Expected size.** There's a match exactly when a column's size is within a fifth of yours, and it's
   the nearest, or the first on a tie. Your size adds one paragraph between the table and the warnings,
   and changes neither. That the sizes compared are the printed ones, and that a report with no size
@@ -227,13 +257,13 @@ its place, is only tested.
 
 ## What's only tested
 Besides the parts named above: the exit codes, and the accuracy of the figures. On simulated reads of
-twelve made-up plants, one of the interpretations has the size and depth within 3%, the repeated share
-within 3 points and the differing bases within 0.2 points. Seven of those plants are over 60% repeats,
-with up to 700 copies. Generated histograms with sharp peaks cover plants that are up to 95%
-duplicated, contaminated or thinly read, and files that lack their first or last rows. With `--inbred`,
-they cover lines read at 20x to 100x with up to 90% of their bases in two, three or four places, and
-there are simulated reads of three more lines. With `--ploidy`, they cover 3 to 6 sets read at 15x to
-25x a copy, and there are simulated reads of four polyploids. The row for all the sets, and the
-refusal of bad options, are only tested too.
+twelve made-up plants, one of the interpretations has the size and depth within 3%, the repeated
+share within 3 points and the differing bases within 0.2 points. Seven of those plants are over 60%
+repeats, with up to 700 copies. Generated histograms with sharp peaks cover plants that are up to 95%
+duplicated, contaminated, or thinly or unevenly read, and files that lack their first or last rows or
+are capped. With `--inbred`, they cover lines read at 20x to 100x with up to 90% of their bases in
+two, three or four places, and there are simulated reads of three more lines. With `--ploidy`, they
+cover 3 to 6 sets read at 15x to 25x a copy, and there are simulated reads of four polyploids. The
+row for all the sets, and the refusal of bad options, are only tested too.
 
 Indexes, integer overflow and the bounds of the fit's parameters are checked at run time.

@@ -1,4 +1,5 @@
 # Reviews
+Each review describes the program at the commit that it names. README.md has the limits that remain.
 
 ## 2027-01-08, at 3ac5d50
 I tried about 10,000 generated plants with 2 to 6 sets (thin, deep, capped, duplicated, with wide
