@@ -49,6 +49,7 @@ output was lost.
   inbred line, which looks just like a plant of half the size whose copies differ greatly. Uneven
   reading favors the lower depth, so without `--inbred` a diploid's higher depth stays until its misfit
   is over 1.25 times the lower one's, plus three points. The lower misfit needn't be the true column.
+  Twice the depth is tried too, so a poor fit can have three. They're in order of depth, lowest first.
 - **More sequencing** is "unknown" when the peak may not be the plant's own. That's always so with the
   warning of a size too small for a plant. With the warning of a deeper peak or of misread repeats,
   the true depth can only be higher, so it's "not needed" if the depth shown is enough, and otherwise
