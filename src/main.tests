@@ -15,6 +15,38 @@ test "the histogram comes from a file or from standard input" with scenarios {
   })
 }
 
+// 300 million bases, 2% of which differ, read at 40x in words of 31 bases.
+const reversed_crlf: Str = embed "cases/reversed_crlf.histo"
+
+test "a named file may have a comment, tabs, CRLF and reversed rows" with scenarios {
+  stdout = """
+    Halving the depth fits about as well or better, and the histogram can't choose between
+    these interpretations. An inbred line points to the one whose copies differ least.
+
+                                    Interpretation 1  Interpretation 2
+    Genome size (bases)                  599,991,721       299,995,862
+    Repeated share                             53.5%              0.0%
+    Bases differing between copies             0.00%             2.00%
+    Word depth                                 20.0x             40.0x
+      per chromosome copy                      10.0x             20.0x
+    Misfit                                     0.02%             0.02%
+
+    Word occurrences                  12,300,000,049    12,300,000,049
+      errors (valley at 4)               300,017,541       300,017,541
+      fitted peaks                    11,999,982,508    11,999,982,508
+      high tail (above 90)                         0                 0
+
+    More sequencing: it depends on the interpretation. At the lowest depth, it takes
+    50% more reads to reach the target word depth of 30x.
+
+    """
+
+  with_tool(() => {
+    scenarios.write_file("plant.histo", reversed_crlf)
+    expect run_command("-k 31 plant.histo") == CommandResult { stdout }
+  })
+}
+
 fn refusal(message: Str) -> CommandResult {
   CommandResult { exit_code: 2, stderr: "genome-size: {message}\n" }
 }
@@ -25,6 +57,13 @@ test "input that can't be used exits with 2, and prints no report" with scenario
     expect run_command("", input: "") == refusal("the histogram has no words")
     expect run_command("", input: "1 5\n2 x\n")
       == refusal("line 2: expected two whole numbers: times seen, and how many words")
+  })
+}
+
+test "a repeated depth is refused by its line, before a later damaged line" with scenarios {
+  with_tool(() => {
+    expect run_command("", input: "# two runs\n1 900\n2 80\n\n1 700\n2 x\n")
+      == refusal("line 5: an earlier line has the same number of times seen")
   })
 }
 
@@ -193,6 +232,57 @@ test "with no valley, a large pile at the cap calls for a new count" with scenar
   })
 }
 
+test "rows that alternate, and end in a pile at the cap, are to be counted again" with scenarios {
+  stdout = """
+    No size is given: there is no valley after the error spike.
+
+    Word occurrences: 109,968
+
+    More sequencing: unknown. Count the words again, and keep the whole histogram.
+
+    """
+
+  input = "1 900\n2 9\n6 500\n8 500\n10 5\n255 400\n"
+  with_tool(() => {
+    expect run_command("", input: input) == CommandResult { exit_code: 1, stdout }
+  })
+}
+
+// 100 million bases, read at 40x.
+const clean: Str = embed "cases/clean.histo"
+
+test "a histogram that starts at depth 25 has no spike" with scenarios {
+  stdout = """
+    No size is given: the histogram has no error spike, and so no valley after one.
+
+    Word occurrences: 3,393,226,331
+
+    More sequencing: unknown. Count the words again, and keep the whole histogram.
+
+    """
+
+  input = clean.lines()[24..].join("\n")
+  with_tool(() => {
+    expect run_command("", input: input) == CommandResult { exit_code: 1, stdout }
+  })
+}
+
+test "a histogram that ends at depth 42 stops in its main peak" with scenarios {
+  stdout = """
+    No size is given: the histogram stops in the middle of its main peak.
+
+    Word occurrences: 3,014,778,848
+
+    More sequencing: unknown. Count the words again, and keep the whole histogram.
+
+    """
+
+  input = clean.lines()[..42].join("\n")
+  with_tool(() => {
+    expect run_command("", input: input) == CommandResult { exit_code: 1, stdout }
+  })
+}
+
 test "a peak at an absurd depth is a poor fit, and not a crash" with scenarios {
   depth = each(10, 15, 22) * 10_000_000_000_000_000
   input = "1 900\n{depth} 20\n{depth + 1} 20\n{depth + 2} 1\n"
@@ -224,6 +314,42 @@ test "a tetraploid keeps its own depth beside the halved one, with a warning" wi
     shown = report_for(samples.ideal(15.0, [1.5e7, 1.1e7, 1.5e7, 8e7]))
     expect shown.contains("Word depth 29.9x 58.0x")
     expect shown.contains("The plant may be a polyploid")
+  })
+}
+
+// A triploid that's read at 90x.
+const undeclared_triploid: Str = embed "cases/undeclared_triploid.histo"
+
+test "a triploid without --ploidy gets two warnings, in order" with scenarios {
+  stdout = """
+    Halving the depth fits about as well or better, and the histogram can't choose between
+    these interpretations. An inbred line points to the one whose copies differ least.
+
+                                    Interpretation 1  Interpretation 2  Interpretation 3
+    Genome size (bases)                  279,647,925       153,806,328        79,929,365
+    Repeated share                             91.5%              8.0%             30.4%
+    Bases differing between copies             0.41%             0.79%  too many to tell
+    Word depth                                 45.1x             81.9x            156.0x
+      per chromosome copy                      22.6x             41.0x             78.0x
+    Misfit                                    17.66%            24.01%            31.43%
+
+    Word occurrences                  12,899,999,597    12,899,999,597    12,899,999,597
+      errors (valley at 6)               299,997,151       299,999,670       427,790,020
+      fitted peaks                    12,600,002,446    12,599,999,927    12,472,209,577
+      high tail (above 400)                        0                 0                 0
+
+    Warning: the peaks fit poorly, so don't rely on these figures. The plant may not
+    be diploid, or the sample may be contaminated.
+
+    Warning: an interpretation has most of the genome duplicated. The plant may be a
+    polyploid, whose size then counts more than one set, or the sample may be contaminated.
+
+    More sequencing: not needed. The reads reach the target word depth of 30x.
+
+    """
+
+  with_tool(() => {
+    expect run_command("", input: undeclared_triploid) == CommandResult { stdout }
   })
 }
 
@@ -500,6 +626,40 @@ test "an unevenly read diploid gets its true column" with scenarios {
   with_tool(() => check_true_column_matches(uneven))
 }
 
+// 100 million bases, 2% of which differ, read unevenly at 40x.
+const uneven_close_copies: Str = embed "cases/uneven_close_copies.histo"
+
+test "an uneven diploid with 2% differing keeps its true column and a warning" with scenarios {
+  stdout = """
+    Halving the depth fits about as well or better, and the histogram can't choose between
+    these interpretations. An inbred line points to the one whose copies differ least.
+
+                                    Interpretation 1  Interpretation 2
+    Genome size (bases)                  196,293,363        98,739,214
+    Repeated share                             64.2%              0.1%
+    Bases differing between copies             0.03%             2.11%
+    Word depth                                 20.0x             39.7x
+      per chromosome copy                      10.0x             19.9x
+    Misfit                                     0.72%             2.04%
+
+    Word occurrences                   4,219,999,966     4,219,999,966
+      errors (valley at 4)               299,984,908       300,144,260
+      fitted peaks                     3,920,015,058     3,919,855,706
+      high tail (above 90)                         0                 0
+
+    Warning: an interpretation has most of the genome duplicated. The plant may be a
+    polyploid, whose size then counts more than one set, or the sample may be contaminated.
+
+    More sequencing: it depends on the interpretation. At the lowest depth, it takes
+    50% more reads to reach the target word depth of 30x.
+
+    """
+
+  with_tool(() => {
+    expect run_command("", input: uneven_close_copies) == CommandResult { stdout }
+  })
+}
+
 test "so does a duplicated diploid whose copies have both changed" with scenarios {
   with_tool(() => check_true_column_matches(duplicated_then_changed))
 }
@@ -520,6 +680,32 @@ test "such a diploid is warned of as duplicated, and not as a poor fit" with sce
     shown = run_command("", input: samples.duplicated(depth, share, differing)).stdout
     expect has_column(shown, 1e8, depth, within: 0.01)
     expect shown.contains("most of the genome duplicated") and not shown.contains("fit poorly")
+  })
+}
+
+// 100 million bases, read at 48x, and a small contaminant at under 10x.
+const slightly_contaminated: Str = embed "cases/slightly_contaminated.histo"
+
+test "a small, shallow contaminant adds no column of four times the size" with scenarios {
+  stdout = """
+    Genome size (bases)               100,755,582
+    Repeated share                           0.2%
+    Bases differing between copies          1.70%
+    Word depth                              47.8x
+      per chromosome copy                   23.9x
+    Misfit                                  2.01%
+
+    Word occurrences                5,119,200,062
+      errors (valley at 4)            300,384,270
+      fitted peaks                  4,818,815,792
+      high tail (above 108)                     0
+
+    More sequencing: not needed. The reads reach the target word depth of 30x.
+
+    """
+
+  with_tool(() => {
+    expect run_command("", input: slightly_contaminated) == CommandResult { stdout }
   })
 }
 
