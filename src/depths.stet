@@ -1,14 +1,11 @@
 // Decides which depths explain a diploid's histogram. Peaks at 40 and 80 may be words with one and
 // two copies, at a depth of 40 each, or words with two and four copies at a depth of 20.
-import ./fit { Fit, Window }
+import ./fit { Fit, Window, duplicated_leeway, rival_leeway }
+import ./misfits { Misfit, is_clearly_better, is_unbeatable, usual_margin }
 import ./peaks { Genome }
 
 // Two searches with this leeway, a factor of two apart, leave no depth between them untried.
 const search_leeway = 1.42
-pub const rival_leeway = 1.05
-
-// An ordinary fit to a duplicated genome misses its depth by a few percent.
-pub const duplicated_leeway = 1.1
 
 // An inbred line's tallest peak is of words in one to four places, if a tenth of it is unique. When
 // the first two peaks are wide, they merge into one whose top is between them.
@@ -26,9 +23,7 @@ const max_borderline_share = 0.75
 // At half its depth, an outbred plant can have that share too, but with hardly any differing words.
 const min_outbred_differing = 0.1
 
-// These are misfits of one and three percentage points. Uneven reading alone can cost the true
-// depth a little over two.
-const usual_margin = 100
+// Three percentage points of misfit. Uneven reading alone can cost the true depth just over two.
 const deeper_margin = 300
 
 // Reading the summit as four copies can halve a contaminated sample's misfit. A genome that really
@@ -47,11 +42,11 @@ pub fn candidates(window: Window, summit: Int, is_inbred: Bool = false) -> [Fit;
       and (identical(result[1..], usual[..2]) or identical(result[1..], usual[1..])))
 
   fits = around_best(window, summit, is_inbred)
-  if is_inbred or fits.any(one => is_about_as_good(one.misfit, 0)) { return fits }
+  if is_inbred or fits.any(one => is_unbeatable(one.misfit)) { return fits }
 
   as_four_copies = window.fit_near(F64(summit) / 4.0, search_leeway, :duplicated)
   is_far_better = fits.all(one => {
-    not is_about_as_good(one.misfit, as_four_copies.misfit)
+    is_clearly_better(as_four_copies.misfit, than: one.misfit)
       and one.misfit > min_four_copy_gain * as_four_copies.misfit
   })
 
@@ -103,7 +98,7 @@ fn best_inbred_fit(window: Window, summit: Int) -> Fit {
   for places in inbred_summit_places {
     duplicated = window.fit_near(F64(summit) / (2.0 * places), search_leeway, :duplicated)
     if duplicated.curve.genome.unique_share() < min_inbred_unique_share { continue }
-    if not is_about_as_good(best.misfit, duplicated.misfit) { best = duplicated }
+    if is_clearly_better(duplicated.misfit, than: best.misfit) { best = duplicated }
   }
 
   best
@@ -118,13 +113,13 @@ spec fn is_fit_near(found: Fit, window: Window, copy_depth: F64) -> Bool {
 
 // Takes the genome to be mostly duplicated only if that's clearly better than the misfit `to_beat`.
 // A borderline one only has to halve it.
-fn or_duplicated(window: Window, take ordinary: Fit, copy_depth: F64, to_beat: fit.Misfit) -> Fit {
+fn or_duplicated(window: Window, take ordinary: Fit, copy_depth: F64, to_beat: Misfit) -> Fit {
   duplicated = window.fit_near(copy_depth, duplicated_leeway, :duplicated)
   if is_borderline(duplicated.curve.genome) and 2 * duplicated.misfit < to_beat {
     return duplicated
   }
 
-  if is_about_as_good(to_beat, duplicated.misfit) { ordinary } else { duplicated }
+  if is_clearly_better(duplicated.misfit, than: to_beat) { duplicated } else { ordinary }
 }
 
 fn is_borderline(genome: Genome) -> Bool {
@@ -162,11 +157,5 @@ fn rules_out(rival: Fit, candidate: Fit, is_inbred: Bool) -> Bool {
   is_deeper = candidate.curve.peaks.copy_depth > rival.curve.peaks.copy_depth
   is_favored = is_deeper and candidate.makeup is :ordinary and not is_inbred
   margin = if is_favored { deeper_margin } else { usual_margin }
-  not is_about_as_good(candidate.misfit, rival.misfit, margin)
-}
-
-// With millions of words, a test of significance would tell any two fits apart by flaws that the
-// model has anyway. So this allows a quarter of the best misfit, and a fixed margin more.
-pub fn is_about_as_good(misfit: fit.Misfit, best: fit.Misfit, margin: Int = usual_margin) -> Bool {
-  misfit <= best + best / 4 + margin
+  is_clearly_better(rival.misfit, than: candidate.misfit, margin: margin)
 }

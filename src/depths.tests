@@ -27,11 +27,9 @@ test "a contaminant at a quarter of the summit's depth doesn't cost a plant its 
     .any(depth => { (depth - 80.0).abs() <= 2.0 })
 }
 
-expect is_about_as_good(600, 400) and not is_about_as_good(601, 400)
-
 // The depths that are kept, of made-up fits at 10, 20 and 40 that have these misfits.
 fn kept_depths(
-  misfits: [fit.Misfit; 3],
+  made_up: [Misfit; 3],
   is_inbred: Bool = false,
   deepest: fit.Makeup = :ordinary,
 ) -> List<F64> {
@@ -40,7 +38,7 @@ fn kept_depths(
   var fits = [found, found, found]
   for at, depth in [10.0, 20.0, 40.0] {
     fits[at].curve.peaks.copy_depth = depth
-    fits[at].misfit = misfits[at]
+    fits[at].misfit = made_up[at]
   }
 
   fits[2].makeup = deepest

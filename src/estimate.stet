@@ -1,9 +1,10 @@
 // Turns a histogram into what a sequencing center wants to know.
 import ./depths
-import ./fit { Fit, Makeup, Misfit, Window }
+import ./fit { Fit, Makeup, Window }
 import ./histogram { Histogram, Row }
 import ./landmarks { Landmarks, NoPeak }
 import ./ledger { Ledger }
+import ./misfits { Misfit }
 import ./peaks { Ploidy, min_shared_words }
 import ./readings
 

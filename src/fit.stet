@@ -2,7 +2,13 @@
 import ./histogram { Histogram }
 import ./landmarks { Landmarks }
 import ./least_squares { Parameter }
+import ./misfits { Misfit }
 import ./peaks { Genome, Peaks, Ploidy }
+
+// These are leeways for a fit at a depth that another fit suggests. The second is wider because an
+// ordinary fit to a duplicated genome misses its depth by a few percent.
+pub const rival_leeway = 1.05
+pub const duplicated_leeway = 1.1
 
 // Neighboring depths are pooled, so that a very deep sample takes no longer than this many points.
 const max_points = 1000
@@ -32,9 +38,6 @@ pub fn Spike.words_at(self, depth: F64) -> F64 {
 pub data Curve { genome: Genome, peaks: Peaks, spike: Spike }
 
 fn Curve.words_at(self, depth: F64) -> F64 { @peaks.words_at(depth) + @spike.words_at(depth) }
-
-// How many in 10,000 of the words past the valley a curve puts at the wrong depth.
-pub type Misfit = Int where 0 <= it <= 10_000
 
 // How many families of any one size a genome may have for each of its unique words.
 pub table Makeup | max_family_ratio: F64 {

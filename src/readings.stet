@@ -1,7 +1,7 @@
 // Decides which depths explain a polyploid's histogram. Its tallest peak may hold the words that
 // are on any number of its copies, and each number is a reading.
-import ./depths { is_about_as_good }
-import ./fit { Fit, Makeup, Window }
+import ./fit { Fit, Makeup, Window, duplicated_leeway, rival_leeway }
+import ./misfits { is_about_as_good, is_clearly_better, is_unbeatable }
 
 // Neighboring readings, of five and six copies, are a factor of 1.2 apart.
 const same_depth_leeway = 1.1
@@ -17,20 +17,19 @@ pub fn candidates(window: Window, summit: Int, word_length: Int) -> List<Fit> {
   // Often not even a perfect fit would be clearly better, so a duplicated one isn't worth trying.
   // A fit whose copies are alike doesn't settle that, since it may be a duplicated one's lookalike.
   can_be_beaten = fits.all(one => {
-    not is_about_as_good(one.misfit, 0)
-      or differs_at_most(one, max_lookalike_differing, word_length)
+    not is_unbeatable(one.misfit) or differs_at_most(one, max_lookalike_differing, word_length)
   })
 
   if can_be_beaten { fits.append(fit_readings(window, summit, :duplicated)) }
 
   best = best_of(fits, word_length)
   half = best.curve.peaks.copy_depth / 2.0
-  fits.push(window.fit_near(half, depths.rival_leeway))
-  if is_about_as_good(best.misfit, 0) { return fits }
+  fits.push(window.fit_near(half, rival_leeway))
+  if is_unbeatable(best.misfit) { return fits }
 
   // As for a diploid, a duplicated genome at half the depth has to beat even a duplicated best fit.
-  duplicated = window.fit_near(half, depths.duplicated_leeway, :duplicated)
-  if not is_about_as_good(best.misfit, duplicated.misfit) { fits.push(duplicated) }
+  duplicated = window.fit_near(half, duplicated_leeway, :duplicated)
+  if is_clearly_better(duplicated.misfit, than: best.misfit) { fits.push(duplicated) }
   fits
 }
 
@@ -83,7 +82,7 @@ fn is_plausible(one: Fit, tried: [Fit]) -> Bool {
   match one.makeup {
     :ordinary => fits_about_as_well(one, tried) or ordinary.all(other => one.misfit <= other.misfit)
     :duplicated => fits_about_as_well(one, tried)
-      and ordinary.all(other => not is_about_as_good(other.misfit, one.misfit))
+      and ordinary.all(other => is_clearly_better(one.misfit, than: other.misfit))
   }
 }
 

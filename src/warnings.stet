@@ -1,8 +1,8 @@
 // Decides which doubts go with a size.
-import ./depths
 import ./estimate { Interpretation }
 import ./histogram { Histogram }
 import ./landmarks { Landmarks }
+import ./misfits { is_clearly_better }
 import ./peaks { Ploidy }
 
 // A twentieth of the words at the wrong depth.
@@ -67,7 +67,7 @@ fn seems_duplicated(found: [Interpretation]) -> Bool {
 }
 
 fn is_clearly_beaten(one: Interpretation, found: [Interpretation]) -> Bool {
-  found.any(other => not depths.is_about_as_good(one.misfit, other.misfit))
+  found.any(other => is_clearly_better(other.misfit, than: one.misfit))
 }
 
 // A word has three misreadings for each of its bases. Those of a repeat with many identical copies
