@@ -30,43 +30,75 @@ const deeper_margin = 300
 // is duplicated gains far more than this factor.
 const min_four_copy_gain = 4
 
-// The fits to compare, in order of depth. A duplicated genome's summit may hold the words with four
-// copies, and those with three can pull the best fit so far off that half its depth misses the true
-// one. So that reading gets its own search, and goes before the two fits that are next in depth.
-pub fn candidates(window: Window, summit: Int, is_inbred: Bool = false) -> [Fit; 3] {
-  spec usual = around_best(window, summit, is_inbred)
-  claim identical(result, usual)
+// The best fit near the summit, and the fits at half and twice its depth. Twice the depth is tried
+// because the best fit may itself be the halved one.
+data UsualFits { halved: Fit, best: Fit, doubled: Fit }
+
+fn UsualFits.list(self) -> List<Fit> { [@halved, @best, @doubled] }
+
+type Rivals = List<Fit> where not it.is_empty()
+
+// The fits that may get a column. Only the rivals can rule one out. If the shallowest fit is of a
+// duplicated genome, it's a bystander instead, since its extra peak may be a contaminant's.
+pub data Candidates { bystander: Fit? = none, rivals: Rivals }
+
+// In order of depth.
+pub fn Candidates.list(self) -> List<Fit> {
+  if @bystander is some(shallowest) { [shallowest] + @rivals } else { @rivals }
+}
+
+// There are always three. If the summit is read as four copies, that fit comes first, with the two
+// usual ones that are next in depth.
+pub fn candidates(window: Window, summit: Int, is_inbred: Bool = false) -> Candidates {
+  spec three = around_best(window, summit, is_inbred).list()
+  spec chosen = result.list()
+  claim identical(chosen, three)
     or (not is_inbred
-      and result[0].makeup is :duplicated
-      and (every one in usual { 4 * result[0].misfit < one.misfit })
-      and (identical(result[1..], usual[..2]) or identical(result[1..], usual[1..])))
+      and chosen[0].makeup is :duplicated
+      and (every one in three { 4 * chosen[0].misfit < one.misfit })
+      and (identical(chosen[1..], three[..2]) or identical(chosen[1..], three[1..])))
+  claim (result.bystander is not none) == (chosen[0].makeup is :duplicated)
 
-  fits = around_best(window, summit, is_inbred)
-  if is_inbred or fits.any(one => is_unbeatable(one.misfit)) { return fits }
+  usual = around_best(window, summit, is_inbred)
+  UsualFits { halved, best, doubled } = usual
+  if not is_inbred and four_copy_fit(window, summit, usual) is some(as_four_copies) {
+    is_halved_deeper =
+      halved.curve.peaks.copy_depth > search_leeway * as_four_copies.curve.peaks.copy_depth
+    Candidates {
+      bystander: as_four_copies,
+      rivals: if is_halved_deeper { [halved, best] } else { [best, doubled] },
+    }
+  } else if halved.makeup is :duplicated {
+    Candidates { bystander: halved, rivals: [best, doubled] }
+  } else {
+    Candidates { rivals: [halved, best, doubled] }
+  }
+}
 
-  as_four_copies = window.fit_near(F64(summit) / 4.0, search_leeway, :duplicated)
-  is_far_better = fits.all(one => {
+// A duplicated genome's summit may hold the words with four copies, and those with three can pull
+// the best fit so far off that half its depth misses the true one. So that reading gets its own
+// search. Returns none unless it earns a place.
+fn four_copy_fit(window: Window, summit: Int, usual: UsualFits) -> Fit? {
+  if usual.list().any(one => is_unbeatable(one.misfit)) { return none }
+  found = window.fit_near(F64(summit) / 4.0, search_leeway, :duplicated)
+  if earns_a_place(found, usual) { found } else { none }
+}
+
+fn earns_a_place(as_four_copies: Fit, usual: UsualFits) -> Bool {
+  is_far_better = usual.list().all(one => {
     is_clearly_better(as_four_copies.misfit, than: one.misfit)
       and one.misfit > min_four_copy_gain * as_four_copies.misfit
   })
 
-  if not is_far_better or not is_paired_and_outbred(as_four_copies.curve.genome) { return fits }
-
-  if fits[0].curve.peaks.copy_depth > search_leeway * as_four_copies.curve.peaks.copy_depth {
-    [as_four_copies, fits[0], fits[1]]
-  } else {
-    [as_four_copies, fits[1], fits[2]]
-  }
+  is_far_better and is_paired_and_outbred(as_four_copies.curve.genome)
 }
 
-// The best fit near the summit, between the fits at half and twice its depth. Twice the depth is
-// tried because the best fit may itself be the halved one.
-fn around_best(window: Window, summit: Int, is_inbred: Bool) -> [Fit; 3] {
-  spec middle = result[1].curve.peaks.copy_depth
-  claim is_fit_near(result[0], window, middle / 2.0)
-  claim is_fit_near(result[2], window, middle * 2.0)
-  claim result[1].misfit <= window.fit_near(F64(summit) / 2.0, search_leeway).misfit
-  claim is_inbred or result[1].misfit <= window.fit_near(F64(summit), search_leeway).misfit
+fn around_best(window: Window, summit: Int, is_inbred: Bool) -> UsualFits {
+  spec middle = result.best.curve.peaks.copy_depth
+  claim is_fit_near(result.halved, window, middle / 2.0)
+  claim is_fit_near(result.doubled, window, middle * 2.0)
+  claim result.best.misfit <= window.fit_near(F64(summit) / 2.0, search_leeway).misfit
+  claim is_inbred or result.best.misfit <= window.fit_near(F64(summit), search_leeway).misfit
 
   best = if is_inbred { best_inbred_fit(window, summit) } else { best_fit(window, summit) }
 
@@ -76,11 +108,11 @@ fn around_best(window: Window, summit: Int, is_inbred: Bool) -> [Fit; 3] {
   halved = window.fit_near(half, rival_leeway)
   twice = best.curve.peaks.copy_depth * 2.0
   doubled = window.fit_near(twice, rival_leeway)
-  [
-    or_duplicated(window, halved, half, min(halved.misfit, best.misfit)),
+  UsualFits {
+    halved: or_duplicated(window, halved, half, min(halved.misfit, best.misfit)),
     best,
-    or_duplicated(window, doubled, twice, doubled.misfit),
-  ]
+    doubled: or_duplicated(window, doubled, twice, doubled.misfit),
+  }
 }
 
 fn best_fit(window: Window, summit: Int) -> Fit {
@@ -130,12 +162,11 @@ fn is_paired_and_outbred(genome: Genome) -> Bool {
   genome.paired_share() >= min_paired_share and genome.differing >= min_outbred_differing
 }
 
-// A fit is ruled out only if another one is clearly better. A duplicated genome at half the depth
-// rules out nothing, since its extra peak may be a contaminant's.
-pub spec fn is_plausible(candidate: Fit, fits: [Fit], is_inbred: Bool) -> Bool {
-  every at, other in fits {
+// No rival is clearly better. The margin is one point, or three for an ordinary fit against a
+// shallower rival, unless the plant is inbred.
+pub spec fn is_plausible(candidate: Fit, rivals: [Fit], is_inbred: Bool) -> Bool {
+  every other in rivals {
     4 * candidate.misfit <= 5 * other.misfit + 400
-      or (at == 0 and other.makeup is :duplicated)
       or (not is_inbred
         and candidate.makeup is :ordinary
         and candidate.curve.peaks.copy_depth > other.curve.peaks.copy_depth
@@ -143,12 +174,15 @@ pub spec fn is_plausible(candidate: Fit, fits: [Fit], is_inbred: Bool) -> Bool {
   }
 }
 
-pub fn keep_plausible(fits: [Fit; 3], is_inbred: Bool = false) -> List<Fit> {
+pub fn keep_plausible(tried: Candidates, is_inbred: Bool = false) -> List<Fit> {
   claim not result.is_empty()
-  claim identical(result, fits.filter(candidate => is_plausible(candidate, fits, is_inbred)))
+  claim identical(result, tried.list().filter(one => is_plausible(one, tried.rivals, is_inbred)))
 
-  rivals = if fits[0].makeup is :ordinary { fits[..] } else { fits[1..] }
-  fits.filter(candidate => not rivals.any(rival => rules_out(rival, candidate, is_inbred)))
+  // Nothing rules out the rival with the least misfit.
+  spec least = tried.rivals.find_min_by(one => one.misfit) else 0
+  prove every other in tried.rivals { tried.rivals[least].misfit <= other.misfit }
+
+  tried.list().filter(one => not tried.rivals.any(rival => rules_out(rival, one, is_inbred)))
 }
 
 // A lower depth has spare peaks, which soak up what the model lacks, such as uneven reading or a

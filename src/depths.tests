@@ -27,22 +27,44 @@ test "a contaminant at a quarter of the summit's depth doesn't cost a plant its 
     .any(depth => { (depth - 80.0).abs() <= 2.0 })
 }
 
-// The depths that are kept, of made-up fits at 10, 20 and 40 that have these misfits.
+// `paired` is the share of its bases that are in two places, and `differing` is a share of words.
+fn made_up(
+  copy_depth: F64,
+  misfit: Misfit,
+  makeup: fit.Makeup = :ordinary,
+  paired: F64 = 0.8,
+  differing: F64 = 0.2,
+) -> Fit {
+  curve = fit.Curve {
+    genome: Genome {
+      unique_length: 1.0 - paired,
+      repeated_length: paired,
+      differing,
+      family_ratios: [paired / 2.0 / (1.0 - paired)],
+    },
+    peaks: peaks.Peaks { copy_depth, sizes: [], overdispersion: 0.1, bias: 0.0 },
+    spike: fit.Spike { start: 1.0, height: 0.0, power: 1.0, rate: 0.0 },
+  }
+
+  Fit { curve, makeup, misfit }
+}
+
+// Fits at 10, 20 and 40, which have these misfits.
+fn usual_fits(each_misfit: [Misfit; 3], deepest: fit.Makeup = :ordinary) -> UsualFits {
+  UsualFits {
+    halved: made_up(10.0, each_misfit[0]),
+    best: made_up(20.0, each_misfit[1]),
+    doubled: made_up(40.0, each_misfit[2], deepest),
+  }
+}
+
 fn kept_depths(
-  made_up: [Misfit; 3],
+  each_misfit: [Misfit; 3],
   is_inbred: Bool = false,
   deepest: fit.Makeup = :ordinary,
 ) -> List<F64> {
-  input = histogram.parse(samples.ideal(20.0, [4e7, 8e7]))
-  found = Window(input, landmarks.find(input)).fit_near(20.0, rival_leeway)
-  var fits = [found, found, found]
-  for at, depth in [10.0, 20.0, 40.0] {
-    fits[at].curve.peaks.copy_depth = depth
-    fits[at].misfit = made_up[at]
-  }
-
-  fits[2].makeup = deepest
-  keep_plausible(fits, is_inbred).map(kept => kept.curve.peaks.copy_depth)
+  tried = Candidates { rivals: usual_fits(each_misfit, deepest).list() }
+  keep_plausible(tried, is_inbred).map(kept => kept.curve.peaks.copy_depth)
 }
 
 test "a deeper fit has a margin of three points, and a shallower one has one point" {
@@ -55,6 +77,31 @@ test "a deeper fit has only one point if it's duplicated, or the plant is inbred
   (is_inbred, deepest) = each((true, fit.Makeup.ordinary), (false, fit.Makeup.duplicated))
   expect kept_depths([601, 400, 600], is_inbred, deepest) == [20.0, 40.0]
   expect kept_depths([601, 400, 601], is_inbred, deepest) == [20.0]
+}
+
+test "a bystander can be ruled out, but rules out nothing" {
+  (misfit, columns) = each((0, 2), (600, 2), (601, 1))
+  tried = Candidates { bystander: made_up(10.0, misfit, :duplicated), rivals: [made_up(20.0, 400)] }
+  expect keep_plausible(tried).size == columns
+}
+
+test "the four-copy fit has to be clearly better than each usual one" {
+  as_four_copies = made_up(9.0, 20, :duplicated)
+  expect earns_a_place(as_four_copies, usual_fits([126, 126, 126]))
+  close = usual_fits(each([125, 900, 900], [900, 125, 900], [900, 900, 125]))
+  expect not earns_a_place(as_four_copies, close)
+}
+
+test "the four-copy fit needs under a quarter of each usual misfit" {
+  as_four_copies = made_up(9.0, 100, :duplicated)
+  expect earns_a_place(as_four_copies, usual_fits([401, 401, 401]))
+  expect not earns_a_place(as_four_copies, usual_fits([900, 400, 900]))
+}
+
+test "the four-copy fit needs 68% of its bases in two places, and a tenth of its words differing" {
+  (paired, differing, earns) = each((0.681, 0.1, true), (0.679, 0.1, false), (0.681, 0.099, false))
+  as_four_copies = made_up(9.0, 0, :duplicated, paired, differing)
+  expect earns_a_place(as_four_copies, usual_fits([900, 900, 900])) == earns
 }
 
 type CopyDepth = Int where 12 <= it <= 120

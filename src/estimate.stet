@@ -64,7 +64,7 @@ pub fn from_histogram(
   claim if ploidy == 2 and result is :sized(marks, found) {
     allowed = max_differing_words(word_length, is_inbred)
     tried = depths.candidates(Window(input, marks, allowed), marks.summit, is_inbred)
-    plausible = tried.filter(fitted => depths.is_plausible(fitted, tried, is_inbred))
+    plausible = tried.list().filter(fitted => depths.is_plausible(fitted, tried.rivals, is_inbred))
     found.size == plausible.size and every at, one in found { describes(one, plausible[at], 2) }
   }
 
