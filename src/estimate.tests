@@ -1,5 +1,5 @@
 import ./advice
-import ./samples { Plant, Polyploid, Sequenced, ThinPart }
+import ./samples { Chromosomes, Plant, Sequenced, ThinPart }
 
 fn interpretations_of(
   text: Str,
@@ -144,7 +144,7 @@ test "an unevenly read diploid gets a column with its size and depth" (
 ) {
   set_time_limit(120s)
   places = families.map(size => Int(size))
-  sizes = samples.outbred_sizes(F64(differing) / 1000.0, F64(repeated) / 100.0, places)
+  sizes = samples.outbred(F64(differing) / 1000.0, F64(repeated) / 100.0, places).sizes()
   drawn = ThinPart { share: F64(thin) / 100.0, relative_depth: F64(thin_depth) / 100.0 }
   worst = ThinPart { share: 0.05, relative_depth: 0.6 }
   for part in [drawn, worst] {
@@ -158,7 +158,7 @@ type ChangedPercent = Int where 60 <= it <= 90
 type ChangedPerThousand = Int where 5 <= it <= 40
 
 fn check_changed(depth: ChangedDepth, duplicated: ChangedPercent, differing: ChangedPerThousand) {
-  sizes = samples.outbred_sizes(F64(differing) / 1000.0, F64(duplicated) / 100.0, [2])
+  sizes = samples.outbred(F64(differing) / 1000.0, F64(duplicated) / 100.0, [2]).sizes()
   found = interpretations_of(samples.ideal(F64(depth) / 2.0, sizes))
   expect has_size_and_depth(found, F64(depth), within: 0.05)
 }
@@ -337,8 +337,8 @@ test "a polyploid gets one set's figures, whichever of its peaks is the tallest"
   (ploidy, within_pairs, between_pairs, tallest) =
     each((3, 0.002, 0.002, 3), (4, 0.0, 0.03, 2), (5, 0.01, 0.03, 1), (6, 0.002, 0.002, 6))
 
-  plant = Polyploid { ploidy, copy_depth: 15.0, within_pairs, between_pairs }
-  :sized(marks, found) = from_histogram(histogram.parse(plant.histogram()), 21, ploidy: ploidy)
+  plant = Chromosomes { ploidy, within_pairs, between_pairs }
+  :sized(marks, found) = from_histogram(histogram.parse(plant.histogram(15.0)), 21, ploidy: ploidy)
     else panic("expected a size")
 
   expect (marks.summit - 15 * tallest).abs() <= 2
@@ -348,37 +348,36 @@ test "a polyploid gets one set's figures, whichever of its peaks is the tallest"
   expect right.differing_bases is some(share) and is_within(0.05, share, plant.differing_bases())
 }
 
-fn has_true_column(plant: Polyploid) -> Bool {
-  interpretations_of(plant.histogram(), ploidy: plant.ploidy).any(one => {
-    is_within(0.03, one.size, 1e8)
-      and is_within(0.03, one.depth, plant.copy_depth * F64(plant.ploidy))
+fn has_true_column(plant: Chromosomes, copy_depth: F64) -> Bool {
+  interpretations_of(plant.histogram(copy_depth), ploidy: plant.ploidy).any(one => {
+    is_within(0.03, one.size, 1e8) and is_within(0.03, one.depth, copy_depth * F64(plant.ploidy))
   })
 }
 
 test "a polyploid that's mostly in two places doesn't lose its column" {
   set_time_limit(120s)
   (repeated_share, differing) = each((0.7, 0.0), (0.7, 0.01), (0.8, 0.02))
-  expect has_true_column(Polyploid {
+  plant = Chromosomes {
     ploidy: 4,
-    copy_depth: 15.0,
     within_pairs: differing,
     between_pairs: differing,
     repeated_share,
     families: [2],
-  })
+  }
+
+  expect has_true_column(plant, copy_depth: 15.0)
 }
 
 test "a hybrid triploid's deep repeats don't distort its figures" {
-  plant = Polyploid {
+  plant = Chromosomes {
     ploidy: 3,
-    copy_depth: 19.0,
     within_pairs: 0.0,
     between_pairs: 0.03,
     repeated_share: 0.7,
     families: [10],
   }
 
-  [found] = interpretations_of(plant.histogram(), ploidy: 3) else panic("expected one column")
+  [found] = interpretations_of(plant.histogram(19.0), ploidy: 3) else panic("expected one column")
   expect (found.repeated_share - 0.7).abs() < 0.03
   expect found.differing_bases is some(share) and is_within(0.05, share, 0.02)
 }
@@ -401,27 +400,27 @@ test "a clean polyploid gets a column with its size and depth" (
   differing: [DifferingPerTenThousand; 2],
 ) {
   set_time_limit(120s)
-  expect has_true_column(Polyploid {
+  plant = Chromosomes {
     ploidy,
-    copy_depth: F64(copy_depth),
     within_pairs: F64(min(differing[0], differing[1])) / 1e4,
     between_pairs: F64(max(differing[0], differing[1])) / 1e4,
     repeated_share: F64(repeated) / 100.0,
-  })
+  }
+
+  expect has_true_column(plant, F64(copy_depth))
 }
 
 // README.md says to size such a plant with --inbred alone.
 test "a triploid with identical copies can lose its column to the rule on lookalikes" {
-  plant = Polyploid {
+  plant = Chromosomes {
     ploidy: 3,
-    copy_depth: 15.0,
     within_pairs: 0.0,
     between_pairs: 0.0,
     repeated_share: 0.7,
     families: [2, 3],
   }
 
-  [found] = interpretations_of(plant.histogram(), ploidy: 3) else panic("expected one column")
+  [found] = interpretations_of(plant.histogram(15.0), ploidy: 3) else panic("expected one column")
   expect is_within(0.01, found.size, 1e8 / 3.0)
-  _ = check_inbred(plant.histogram(), 1e8, 45.0)
+  _ = check_inbred(plant.histogram(15.0), 1e8, 45.0)
 }

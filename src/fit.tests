@@ -29,8 +29,8 @@ test "a genome that was once tripled, like a cabbage's, fits at its true depth" 
 
 test "a polyploid's fit finds how much its copies differ, within pairs and between them" {
   ploidy: Ploidy = each(3..=6)
-  plant = samples.Polyploid { ploidy, copy_depth: 20.0, within_pairs: 0.01, between_pairs: 0.03 }
-  input = histogram.parse(plant.histogram())
+  plant = samples.Chromosomes { ploidy, within_pairs: 0.01, between_pairs: 0.03 }
+  input = histogram.parse(plant.histogram(copy_depth: 20.0))
   fit = Window(input, landmarks.find(input, ploidy), ploidy: ploidy).fit_near(19.0, 1.4)
   expect (fit.curve.peaks.copy_depth - 20.0).abs() < 0.05
   expect (fit.curve.genome.unique_length / 7e7 - 1.0).abs() < 0.01

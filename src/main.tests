@@ -751,10 +751,11 @@ test "a polyploid with no valley gets no size" with scenarios {
 }
 
 test "the target is 15x for each set, and one that's given isn't scaled" with scenarios {
-  plant = samples.Polyploid { ploidy: 3, copy_depth: 14.0, within_pairs: 0.01, between_pairs: 0.01 }
+  plant = samples.Chromosomes { ploidy: 3, within_pairs: 0.01, between_pairs: 0.01 }
+  input = plant.histogram(copy_depth: 14.0)
   with_tool(() => {
-    expect not report_for(plant.histogram(), "--ploidy 3").contains("not needed")
-    expect report_for(plant.histogram(), "--ploidy 3 --target-depth 30")
+    expect not report_for(input, "--ploidy 3").contains("not needed")
+    expect report_for(input, "--ploidy 3 --target-depth 30")
       .ends_with("not needed. The reads reach the target word depth of 30x.")
   })
 }

@@ -1,26 +1,44 @@
 // Histograms for the tests. Nothing here calls the program's own model.
 import random
 
-// A share of the genome that's read less deeply than the rest, as by GC bias.
-pub data ThinPart { share: F64 = 0.0, relative_depth: F64 = 1.0 }
+data Peak { words: F64, depth: F64 }
 
-// Sharp Poisson peaks with `sizes` words at 1, 2, 3... times `copy_depth`, after an error spike.
-pub fn ideal(copy_depth: F64, sizes: [F64], thin: ThinPart = ThinPart {}) -> Text {
-  last = (copy_depth * F64(sizes.size + 1) * 2.0).to_int_clamped(50)
-  var text = "", errors = sizes.sum() * 3.0
+// Rows 1 to `last` of sharp Poisson peaks, over an error spike that falls tenfold with each row.
+fn write_peaks(peaks: [Peak], last: Int, spike_words: F64) -> Text {
+  var text = "", errors = spike_words
   for depth in 1..=last {
     var words = errors
-    for index, size in sizes {
-      mean = copy_depth * F64(index + 1)
-      words += size * (1.0 - thin.share) * poisson(depth, mean)
-      words += size * thin.share * poisson(depth, mean * thin.relative_depth)
-    }
-
+    for peak in peaks { words += peak.words * poisson(depth, peak.depth) }
     text.add("{depth} {words.to_fixed(0)}\n")
     errors /= 10.0
   }
 
   text
+}
+
+fn poisson(seen: Int, mean: F64) -> F64 {
+  (F64(seen) * mean.ln() - mean - F64(seen + 1).ln_gamma()).exp()
+}
+
+fn peaks_alone(peaks: [Peak]) -> Text {
+  deepest = peaks.max_by(peak => peak.depth) else panic("there's a peak")
+  write_peaks(peaks, (2.0 * deepest.depth).to_int_clamped(100), spike_words: 0.0)
+}
+
+// A share of the genome that's read less deeply than the rest, as by GC bias.
+pub data ThinPart { share: F64 = 0.0, relative_depth: F64 = 1.0 }
+
+// Peaks with `sizes` words at 1, 2, 3... times `copy_depth`, after an error spike.
+pub fn ideal(copy_depth: F64, sizes: [F64], thin: ThinPart = ThinPart {}) -> Text {
+  var peaks = List<Peak>()
+  for index, size in sizes {
+    depth = copy_depth * F64(index + 1)
+    peaks.push(Peak { words: size * (1.0 - thin.share), depth })
+    peaks.push(Peak { words: size * thin.share, depth: depth * thin.relative_depth })
+  }
+
+  last = (copy_depth * F64(sizes.size + 1) * 2.0).to_int_clamped(50)
+  write_peaks(peaks, last, spike_words: sizes.sum() * 3.0)
 }
 
 // A plant of 100 million bases, a share of which is in two places, as after a doubling of its
@@ -47,17 +65,16 @@ pub fn inbred(depth: F64, share: F64, places: Int, differing: F64) -> Text {
   ideal(depth / 2.0, sizes)
 }
 
-// A plant with 100 million bases in each set. Its copies come in pairs, and an odd one is alone.
-pub data Polyploid {
+// A plant's sets, of 100 million bases each. The copies come in pairs, and an odd one is alone.
+pub data Chromosomes {
   ploidy: Int,
-  copy_depth: F64,
   within_pairs: F64,  // The share of bases that differ.
   between_pairs: F64,
   repeated_share: F64 = 0.3,
   families: List<Int> = [2, 2, 3, 4],  // Each of these numbers of places has an equal part of that.
 }
 
-pub fn Polyploid.differing_bases(self) -> F64 {
+pub fn Chromosomes.differing_bases(self) -> F64 {
   var shares = List<F64>()
   for first in 0..@ploidy {
     for second in 0..first {
@@ -68,10 +85,10 @@ pub fn Polyploid.differing_bases(self) -> F64 {
   shares.sum() / F64(shares.size)
 }
 
-pub fn Polyploid.histogram(self) -> Text { ideal(@copy_depth, @sizes()) }
+pub fn Chromosomes.histogram(self, copy_depth: F64) -> Text { ideal(copy_depth, @sizes()) }
 
 // The distinct words that have one copy, two copies and so on.
-pub fn Polyploid.sizes(self) -> List<F64> {
+pub fn Chromosomes.sizes(self) -> List<F64> {
   var sizes = List.filled(@ploidy * (@families.max() else 1) + 1, 0.0)
   var kept_chances = List.filled(@ploidy + 1, 0.0)
   in_copy = 1.0 - (1.0 - @within_pairs).pow(F64(word_length) / 2.0)
@@ -109,16 +126,16 @@ pub fn Polyploid.sizes(self) -> List<F64> {
   sizes[1..]
 }
 
-// The peaks' sizes for a diploid whose copies have both changed since its repeats arose.
-pub fn outbred_sizes(differing_bases: F64, repeated_share: F64, families: List<Int>) -> List<F64> {
-  Polyploid {
+// A diploid whose copies have both changed since its repeats arose. They're the only pair, so all
+// that differs does so within it.
+pub fn outbred(differing: F64, repeated_share: F64, families: List<Int>) -> Chromosomes {
+  Chromosomes {
     ploidy: 2,
-    copy_depth: 1.0,
-    within_pairs: differing_bases,
-    between_pairs: differing_bases,
+    within_pairs: differing,
+    between_pairs: differing,
     repeated_share,
     families,
-  }.sizes()
+  }
 }
 
 fn add_families(edit sizes: [F64], families: F64, places: Int, kept_chances: [F64]) {
@@ -138,7 +155,7 @@ fn add_families(edit sizes: [F64], families: F64, places: Int, kept_chances: [F6
 // 130,000, which has a share of the occurrences.
 pub fn skim(depth: F64, chloroplast_share: F64) -> Text {
   chloroplast_depth = 5e8 * depth * chloroplast_share / (1.0 - chloroplast_share) / 1.3e5
-  with_peaks([Peak { words: 5e8, depth }, Peak { words: 1.3e5, depth: chloroplast_depth }])
+  peaks_alone([Peak { words: 5e8, depth }, Peak { words: 1.3e5, depth: chloroplast_depth }])
 }
 
 // An inbred line of 500 million bases. Each of these numbers of places has an equal part of its
@@ -155,23 +172,7 @@ pub fn misread(depth: F64, repeated_share: F64, families: [Int], error_rate: F64
     depth: peak.depth * error_rate / (3.0 * (1.0 - error_rate)),
   })
 
-  with_peaks(own + misreadings)
-}
-
-data Peak { words: F64, depth: F64 }
-
-fn with_peaks(peaks: [Peak]) -> Text {
-  deepest = peaks.max_by(peak => peak.depth) else panic("there's a peak")
-  lines = List.filled_by((2.0 * deepest.depth).to_int_clamped(100), at => {
-    words = peaks.sum(peak => peak.words * poisson(at + 1, peak.depth))
-    "{at + 1} {words.to_fixed(0)}\n"
-  })
-
-  lines.join("")
-}
-
-fn poisson(seen: Int, mean: F64) -> F64 {
-  (F64(seen) * mean.ln() - mean - F64(seen + 1).ln_gamma()).exp()
+  peaks_alone(own + misreadings)
 }
 
 pub const word_length = 21

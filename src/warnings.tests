@@ -132,34 +132,29 @@ test "a polyploid's own peaks and repeats bring no warning" {
   set_time_limit(120s)
   (ploidy, within_pairs, between_pairs) =
     each((3, 0.03, 0.03), (4, 0.007, 0.007), (4, 0.002, 0.02), (5, 0.001, 0.001), (6, 0.01, 0.01))
-  plant = samples.Polyploid {
+  plant = samples.Chromosomes {
     ploidy,
-    copy_depth: 15.0,
     within_pairs,
     between_pairs,
     repeated_share: 0.7,
     families: [2, 3, 4],
   }
 
-  expect warnings_for(plant.histogram(), ploidy: ploidy).is_empty()
+  expect warnings_for(plant.histogram(copy_depth: 15.0), ploidy: ploidy).is_empty()
 }
 
 test "a peak well beyond a polyploid's own is warned of, whichever of those is the tallest" {
   set_time_limit(120s)
   differing = each(0.002, 0.015)
-  var sizes = samples.Polyploid {
-    ploidy: 4,
-    copy_depth: 15.0,
-    within_pairs: differing,
-    between_pairs: differing,
-  }.sizes()
+  var sizes =
+    samples.Chromosomes { ploidy: 4, within_pairs: differing, between_pairs: differing }.sizes()
 
   sizes[each(11, 15)] += 3e7
   expect warnings_for(samples.ideal(15.0, sizes), ploidy: 4) == [:deeper_peak]
 }
 
 test "a polyploid is too small if one of its sets is" {
-  plant = samples.Polyploid { ploidy: 4, copy_depth: 15.0, within_pairs: 0.02, between_pairs: 0.02 }
+  plant = samples.Chromosomes { ploidy: 4, within_pairs: 0.02, between_pairs: 0.02 }
   expect warnings_for(samples.ideal(15.0, plant.sizes().map(size => 0.4 * size)), ploidy: 4)
     == [:too_small]
 }
