@@ -1,3 +1,4 @@
+import ./accuracy { is_within }
 import ./advice
 import ./samples { Chromosomes, Plant, Sequenced, ThinPart }
 
@@ -12,15 +13,16 @@ fn interpretations_of(
   }
 }
 
-fn is_within(share: F64, found: F64, truth: F64) -> Bool { (found / truth - 1.0).abs() <= share }
+// Expects an interpretation that's close to this size and depth, and returns it.
+fn check_column(found: [Interpretation], size: F64, depth: F64, within: F64) -> Interpretation {
+  columns = found.map(one => accuracy.Column { size: one.size, depth: one.depth })
+  found[accuracy.check_columns(columns, size, depth, within)]
+}
 
 // Expects an interpretation that's close to the plant in every figure, and returns it.
 fn check_figures(plant: Plant, reads: Sequenced) -> Interpretation {
   found = interpretations_of(reads.histogram, ploidy: plant.ploidy)
-  right = found.first_where(one => is_within(0.03, one.depth, plant.depth))
-    else panic("no interpretation has the true depth")
-
-  expect is_within(0.03, right.size, F64(plant.size))
+  right = check_column(found, F64(plant.size), plant.depth, within: 0.03)
   expect (right.repeated_share - reads.repeated_share).abs() < 0.03
   expect right.differing_bases is some(share) and (share - plant.differing_bases).abs() < 0.002
   right
@@ -75,11 +77,8 @@ type DifferingPercent = Int where 2 <= it <= 50
 fn check_duplicated(depth: WordDepth, duplicated: DuplicatedPercent, differing: DifferingPercent) {
   share = F64(duplicated) / 100.0
   found = interpretations_of(samples.duplicated(F64(depth), share, F64(differing) / 100.0))
-  expect found.any(one => {
-    is_within(0.03, one.size, 1e8)
-      and is_within(0.03, one.depth, F64(depth))
-      and (one.repeated_share - share).abs() < 0.03
-  })
+  right = check_column(found, 1e8, F64(depth), within: 0.03)
+  expect (right.repeated_share - share).abs() < 0.03
 }
 
 test "the true figures are shown however much of the genome is duplicated" (
@@ -106,9 +105,9 @@ test "so they are wherever the duplicated words make the tallest peak" {
 const duplicated_wide: Str = embed "cases/duplicated_wide.histo"
 
 test "so they are with wide peaks, where the ordinary fit at the true depth is the best one" {
-  [found] = interpretations_of(duplicated_wide) else panic("expected one interpretation")
-  expect is_within(0.01, found.size, 1e8) and is_within(0.01, found.depth, 32.0)
-  expect (found.repeated_share - 0.71).abs() < 0.01
+  found = interpretations_of(duplicated_wide)
+  expect found.size == 1
+  expect (check_column(found, 1e8, 32.0, within: 0.01).repeated_share - 0.71).abs() < 0.01
 }
 
 test "a plant that's up to 67% duplicated keeps its ordinary fits" {
@@ -121,10 +120,6 @@ test "an outbred plant that looks 70% duplicated at half its depth isn't fitted 
   found = interpretations_of(samples.duplicated(24.0, share: 0.0, differing: each(0.28, 0.3, 0.32)))
   expect found.any(one => is_within(0.03, one.size, 1e8))
   expect found.all(one => one.makeup is :ordinary)
-}
-
-fn has_size_and_depth(found: [Interpretation], depth: F64, within: F64) -> Bool {
-  found.any(one => is_within(within, one.size, 1e8) and is_within(within, one.depth, depth))
 }
 
 type UnevenDepth = Int where 30 <= it <= 60
@@ -149,7 +144,7 @@ test "an unevenly read diploid gets a column with its size and depth" (
   worst = ThinPart { share: 0.05, relative_depth: 0.6 }
   for part in [drawn, worst] {
     found = interpretations_of(samples.ideal(F64(depth) / 2.0, sizes, part))
-    expect has_size_and_depth(found, F64(depth), within: 0.03)
+    _ = check_column(found, 1e8, F64(depth), within: 0.03)
   }
 }
 
@@ -160,7 +155,7 @@ type ChangedPerThousand = Int where 5 <= it <= 40
 fn check_changed(depth: ChangedDepth, duplicated: ChangedPercent, differing: ChangedPerThousand) {
   sizes = samples.outbred(F64(differing) / 1000.0, F64(duplicated) / 100.0, [2]).sizes()
   found = interpretations_of(samples.ideal(F64(depth) / 2.0, sizes))
-  expect has_size_and_depth(found, F64(depth), within: 0.05)
+  _ = check_column(found, 1e8, F64(depth), within: 0.05)
 }
 
 test "so does a diploid whose copies both changed after it was duplicated" (
@@ -182,8 +177,7 @@ test "so it does at every duplicated share" {
 fn check_inbred(text: Str, size: F64, depth: F64) -> Interpretation {
   found = interpretations_of(text, is_inbred: true)
   expect found.size == 1
-  expect is_within(0.03, found[0].size, size) and is_within(0.03, found[0].depth, depth)
-  found[0]
+  check_column(found, size, depth, within: 0.03)
 }
 
 type InbredDepth = Int where 20 <= it <= 100
@@ -342,16 +336,14 @@ test "a polyploid gets one set's figures, whichever of its peaks is the tallest"
     else panic("expected a size")
 
   expect (marks.summit - 15 * tallest).abs() <= 2
-  right = found.first_where(one => is_within(0.01, one.size, 1e8)) else panic("no true size")
-  expect is_within(0.01, right.depth, 15.0 * F64(ploidy))
+  right = check_column(found, 1e8, 15.0 * F64(ploidy), within: 0.01)
   expect (right.repeated_share - 0.3).abs() < 0.03
   expect right.differing_bases is some(share) and is_within(0.05, share, plant.differing_bases())
 }
 
-fn has_true_column(plant: Chromosomes, copy_depth: F64) -> Bool {
-  interpretations_of(plant.histogram(copy_depth), ploidy: plant.ploidy).any(one => {
-    is_within(0.03, one.size, 1e8) and is_within(0.03, one.depth, copy_depth * F64(plant.ploidy))
-  })
+fn check_polyploid(plant: Chromosomes, copy_depth: F64) {
+  found = interpretations_of(plant.histogram(copy_depth), ploidy: plant.ploidy)
+  _ = check_column(found, 1e8, copy_depth * F64(plant.ploidy), within: 0.03)
 }
 
 test "a polyploid that's mostly in two places doesn't lose its column" {
@@ -365,7 +357,7 @@ test "a polyploid that's mostly in two places doesn't lose its column" {
     families: [2],
   }
 
-  expect has_true_column(plant, copy_depth: 15.0)
+  check_polyploid(plant, copy_depth: 15.0)
 }
 
 test "a hybrid triploid's deep repeats don't distort its figures" {
@@ -407,7 +399,7 @@ test "a clean polyploid gets a column with its size and depth" (
     repeated_share: F64(repeated) / 100.0,
   }
 
-  expect has_true_column(plant, F64(copy_depth))
+  check_polyploid(plant, F64(copy_depth))
 }
 
 // README.md says to size such a plant with --inbred alone.

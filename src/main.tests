@@ -1,5 +1,6 @@
 // These tests run the real main on a simulated machine.
 import server/scenarios { CommandResult, run_command, start_command }
+import ./accuracy
 import ./samples
 
 fn with_tool(scene: fn()) {
@@ -604,11 +605,11 @@ test "a diploid that's 69% duplicated gets its true column beside the halved one
   })
 }
 
-// Whether one column has both this size and this depth, give or take a share of each.
-fn has_column(report: Str, size: F64, depth: F64, within: F64) -> Bool {
-  at = figures_in(report, "Word depth").find_where(shown => (shown / depth - 1.0).abs() <= within)
-    else return false
-  (figures_in(report, "Genome size (bases)")[at] / size - 1.0).abs() <= within
+// Expects a column that's close to this size and depth, and returns its position.
+fn check_column(shown: Str, size: F64, depth: F64, within: F64) -> Int {
+  (sizes, depths) = (figures_in(shown, "Genome size (bases)"), figures_in(shown, "Word depth"))
+  columns = List.filled_by(sizes.size, at => accuracy.Column { size: sizes[at], depth: depths[at] })
+  accuracy.check_columns(columns, size, depth, within)
 }
 
 // Each has 100 million bases, 4% of which differ, and was read at 40x. A twentieth of the first was
@@ -618,7 +619,8 @@ const duplicated_then_changed: Str = embed "cases/duplicated_then_changed.histo"
 
 fn check_true_column_matches(input: Str) {
   run = run_command("--expected-size 100000000", input: input)
-  expect run.exit_code == 0 and has_column(run.stdout, 1e8, 40.0, within: 0.03)
+  expect run.exit_code == 0
+  _ = check_column(run.stdout, 1e8, 40.0, within: 0.03)
   expect run.stdout.contains("Interpretation 2 matches the expected size")
 }
 
@@ -670,7 +672,8 @@ const duplicated_deep: Str = embed "cases/duplicated_deep.histo"
 test "so does a diploid whose tallest peak holds its duplicated words" with scenarios {
   with_tool(() => {
     run = run_command("", input: duplicated_deep)
-    expect run.exit_code == 0 and has_column(run.stdout, 5e8, 70.0, within: 0.02)
+    expect run.exit_code == 0
+    _ = check_column(run.stdout, 5e8, 70.0, within: 0.02)
   })
 }
 
@@ -678,7 +681,7 @@ test "such a diploid is warned of as duplicated, and not as a poor fit" with sce
   (depth, share, differing) = each((70.0, 0.77, 0.12), (55.0, 0.82, 0.13), (55.0, 0.9, 0.15))
   with_tool(() => {
     shown = run_command("", input: samples.duplicated(depth, share, differing)).stdout
-    expect has_column(shown, 1e8, depth, within: 0.01)
+    _ = check_column(shown, 1e8, depth, within: 0.01)
     expect shown.contains("most of the genome duplicated") and not shown.contains("fit poorly")
   })
 }
@@ -775,14 +778,13 @@ fn check_polyploid(input: Str, plant: Figures, columns: Int, options: Str = "") 
   expect exit_code == 0 and not stdout.contains("Warning")
   expect figures_in(stdout, "Word depth").size == columns
 
-  at = columns - 1
+  at = check_column(stdout, plant.size, plant.depth, within: 0.01)
+  expect at == columns - 1
   size = figures_in(stdout, "Genome size (bases)")[at]
-  expect (size / plant.size - 1.0).abs() <= 0.01
   expect figures_in(stdout, "  all {plant.ploidy} sets")[at] == plant.ploidy * size
-  expect (figures_in(stdout, "Word depth")[at] / plant.depth - 1.0).abs() <= 0.01
   expect (figures_in(stdout, "Repeated share")[at] - plant.repeated).abs() <= 3.0
   differing = figures_in(stdout, "Bases differing between copies")[at]
-  expect (differing / plant.differing - 1.0).abs() <= 0.2
+  expect accuracy.is_within(0.2, differing, plant.differing)
   stdout
 }
 
