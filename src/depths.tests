@@ -10,7 +10,7 @@ fn depths_for(sizes: [F64]) -> List<F64> {
   fits.map(kept => kept.curve.peaks.copy_depth.round())
 }
 
-test "a small peak at half the depth of the tallest settles it" {
+test "a small peak at half the depth of the tallest leaves one plausible depth" {
   expect depths_for([each(1e7, 4e7, 7e7), 1e8]) == [40.0]
   expect depths_for([4e7, 8e7, 3e6, 6e6]) == [40.0]
 }

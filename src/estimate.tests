@@ -42,7 +42,7 @@ test "the reads of a made-up plant give back what it was made with" {
   expect is_within(0.01, F64(right.ledger.errors), F64(reads.wrong_occurrences))
 }
 
-test "so do the reads of a crop that's mostly repeats" {
+test "the reads of a crop that's mostly repeats give back its true figures" {
   set_time_limit(120s)
   plant = each(
     samples.crop(
@@ -89,14 +89,14 @@ test "the true figures are shown however much of the genome is duplicated" (
   check_duplicated(depth, duplicated, differing)
 }
 
-test "so they are just past the two thirds in pairs that an ordinary fit allows" {
+test "the true figures are shown just past the two thirds in pairs that an ordinary fit allows" {
   set_time_limit(120s)
   (depth, differing) = each((24, 21), (24, 42), (24, 50), (46, 50))
   check_duplicated(depth, each(68..=73), differing)
 }
 
 // Draws seldom land here. The peak of three copies leans on the tallest, which is that of four.
-test "so they are wherever the duplicated words make the tallest peak" {
+test "the true figures are shown wherever the duplicated words make the tallest peak" {
   set_time_limit(120s)
   check_duplicated(each(55, 70, 80), each(77, 82, 90, 95), each(10..=17))
 }
@@ -104,7 +104,7 @@ test "so they are wherever the duplicated words make the tallest peak" {
 // 100 million bases, 71% of them in pairs, read at 32x. Each peak's variance is twice its mean.
 const duplicated_wide: Str = embed "cases/duplicated_wide.histo"
 
-test "so they are with wide peaks, where the ordinary fit at the true depth is the best one" {
+test "a duplicated diploid with wide peaks gets its true figures in the ordinary fit's place" {
   found = interpretations_of(duplicated_wide)
   expect found.size == 1
   expect (check_column(found, 1e8, 32.0, within: 0.01).repeated_share - 0.71).abs() < 0.01
@@ -158,7 +158,7 @@ fn check_changed(depth: ChangedDepth, duplicated: ChangedPercent, differing: Cha
   _ = check_column(found, 1e8, F64(depth), within: 0.05)
 }
 
-test "so does a diploid whose copies both changed after it was duplicated" (
+test "a diploid whose copies both changed after it was duplicated gets its size and depth" (
   depth: ChangedDepth,
   duplicated: ChangedPercent,
   differing: ChangedPerThousand,
@@ -168,7 +168,7 @@ test "so does a diploid whose copies both changed after it was duplicated" (
 }
 
 // The model fits these worst in a band of shares that's too narrow for draws to be sure of hitting.
-test "so it does at every duplicated share" {
+test "a diploid whose copies both changed gets its size and depth at every duplicated share" {
   set_time_limit(120s)
   check_changed(40, each(60..=90), each(20, 40))
 }
@@ -200,13 +200,13 @@ test "an inbred line that's up to 90% duplicated gets just its true figures" (
 }
 
 // The pairs outnumber the unique words from 67%, and make the tallest peak from 74%.
-test "so does one at the least depth, whichever of its peaks is the tallest" {
+test "an inbred line at 20x gets just its true figures, whichever of its peaks is the tallest" {
   set_time_limit(120s)
   (share, places) = each((0.0, 2), (0.7, 2), (0.74, 2), (0.9, 2), (0.9, 3), (0.9, 4))
   _ = check_inbred(samples.inbred(20.0, share, places, each(0.0, 0.0207)), 1e8, 20.0)
 }
 
-test "so do the reads of a made-up inbred line" {
+test "the reads of a made-up inbred line give back just its size and depth" {
   set_time_limit(120s)
   (families, differing_bases) = each((0, 0.001), (16, 0.0), (18, 0.0005))
   plant = Plant { families: List.filled(families, 2), differing_bases, depth: 20.0 }
@@ -316,7 +316,10 @@ test "a histogram of any shape gives sane figures, or none" (plateaus: [Plateau;
 
 type Sets = Int where 3 <= it <= 6
 
-test "so does a polyploid's, with its columns in order" (plateaus: [Plateau; 3], ploidy: Sets) {
+test "a polyploid's histogram of any shape gives sane columns in order, or none" (
+  plateaus: [Plateau; 3],
+  ploidy: Sets,
+) {
   set_time_limit(120s)
   (text, total) = with_plateaus(plateaus)
   found = interpretations_of(text, ploidy: ploidy)

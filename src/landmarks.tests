@@ -53,13 +53,13 @@ test "a repeat's peak isn't taken for a genome that's still inside the spike" {
 expect find(from_counts([900, 9, 0, 0, 0, 500, 0, 500, 0, 5, 0, 1])) fails NoPeak.no_valley(_)
 
 // 100 is 4.08 standard deviations from 50, and 3.99 from 51.
-test "the fall has to be over four standard deviations" {
+test "the fall to a valley has to be over four standard deviations" {
   peak: List<Int> = [200, 700, 1000, 800, 300, 60, 5]
   expect find(from_counts([100, 50, 50] + peak)).summit == 6
   expect find(from_counts([100, 51, 51] + peak)) fails NoPeak.no_spike
 }
 
-test "the rise has to be over four standard deviations" {
+test "the rise from a valley has to be over four standard deviations" {
   expect find(from_counts([900, 50, 50, 50, 100, 100, 100, 40, 5])).valley == 2
   expect find(from_counts([900, 51, 51, 51, 100, 100, 100, 40, 5])) fails NoPeak.no_valley(_)
 }

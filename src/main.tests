@@ -168,7 +168,8 @@ test "the advice covers both interpretations" with scenarios {
   })
 }
 
-test "each other reason for giving no size has its own message and advice" with scenarios {
+test "no spike, a cut-off peak and a minor peak each have their own message and advice"
+    with scenarios {
   (input, reason, verdict) = each(
     ("7 5\n8 400\n9 900\n10 500\n11 5", "has no error spike", "unknown"),
     ("1 900\n8 400\n9 900\n10 800\n11 700", "stops in the middle", "unknown"),
@@ -519,7 +520,7 @@ test "an inbred line with no valley gets no size" with scenarios {
   })
 }
 
-test "the other reasons for giving no size are the same for an inbred line" with scenarios {
+test "no spike, a cut-off peak and a minor peak get the same report with --inbred" with scenarios {
   input = each(
     "7 5\n8 400\n9 900\n10 500\n11 5",
     "1 900\n8 400\n9 900\n10 800\n11 700",
@@ -569,7 +570,7 @@ test "a heavily duplicated line that's said to be inbred gets its whole size" wi
   })
 }
 
-test "without --inbred, the same line passes for an outbred plant of half the size" with scenarios {
+test "without --inbred, a duplicated line passes for a plant of half the size" with scenarios {
   stdout = """
     Genome size (bases)                500,028,617
     Repeated share                            0.0%
@@ -662,14 +663,14 @@ test "an uneven diploid with 2% differing keeps its true column and a warning" w
   })
 }
 
-test "so does a duplicated diploid whose copies have both changed" with scenarios {
+test "a duplicated diploid whose copies have both changed gets its true column" with scenarios {
   with_tool(() => check_true_column_matches(duplicated_then_changed))
 }
 
 // 500 million bases, 77% of them in pairs and 0.6% differing, read at 70x.
 const duplicated_deep: Str = embed "cases/duplicated_deep.histo"
 
-test "so does a diploid whose tallest peak holds its duplicated words" with scenarios {
+test "a diploid whose tallest peak holds its duplicated words gets its true column" with scenarios {
   with_tool(() => {
     run = run_command("", input: duplicated_deep)
     expect run.exit_code == 0
@@ -677,7 +678,8 @@ test "so does a diploid whose tallest peak holds its duplicated words" with scen
   })
 }
 
-test "such a diploid is warned of as duplicated, and not as a poor fit" with scenarios {
+test "a tallest peak of duplicated words is warned of as such, and not as a poor fit"
+    with scenarios {
   (depth, share, differing) = each((70.0, 0.77, 0.12), (55.0, 0.82, 0.13), (55.0, 0.9, 0.15))
   with_tool(() => {
     shown = run_command("", input: samples.duplicated(depth, share, differing)).stdout
@@ -1001,7 +1003,7 @@ test "a match that reaches the target needs no more reads" with scenarios {
   })
 }
 
-test "nor does a polyploid's that reaches the target that's given" with scenarios {
+test "a polyploid's match that reaches the target that's given needs no more reads" with scenarios {
   with_tool(() => {
     shown = report_for(shallow_hexaploid, "--ploidy 6 --target-depth 48 --expected-size 150000000")
     expect shown.contains("Interpretation 3 matches")

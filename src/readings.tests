@@ -37,7 +37,7 @@ test "a plant of four times the size, whose copies are alike, is left out" {
   expect shown([made_up(5.0, 0, 0.00099), made_up(20.1, 100, 0.0499)]) == [20.1]
 }
 
-test "it stays unless every part of that rule holds" {
+test "a reading is left out as a lookalike only if it meets every condition" {
   expect shown([made_up(5.0, 0, 0.00101), made_up(20.0, 0)]) == [5.0, 20.0]
   expect shown([made_up(5.0, 0, 0.0), made_up(20.0, 0, each(0.0501, 1.0))]) == [5.0, 20.0]
   expect shown([made_up(5.0, 0, 0.0), made_up(10.0, 0)]) == [5.0, 10.0]

@@ -211,7 +211,7 @@ test "a minor peak needs 50 million words from the valley up to the high tail" {
 type ThinTenths = Int where 1 <= it <= 15
 type ChloroplastPercent = Int where 0 <= it <= 15
 
-test "a thin plant is told to, with or without a chloroplast's peak" (
+test "a thin plant is told to sequence more, with or without a chloroplast's peak" (
   depth: ThinTenths,
   chloroplast: ChloroplastPercent,
   ploidy: Ploidy,
@@ -243,7 +243,7 @@ test "a deep sample whose cap costs it a size is told to count again" (
   expect shown.contains("More sequencing: unknown. Count the words again")
 }
 
-test "with no valley, that takes a last row of over 16 words and over a quarter of the total" {
+test "with no valley, a new count takes a last row of over 16 words and a quarter of the total" {
   (text, verdict) = each(
     ("1 5099\n100 17", "unknown. Count the words again"),
     ("1 5100\n100 17", "needed"),

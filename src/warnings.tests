@@ -19,7 +19,7 @@ test "a peak that's made of misread repeats is warned of" {
   expect warnings_for(plant.sequence().histogram) == [:misread_repeats, :too_small]
 }
 
-test "so is one beside which the genome's own peak passes for duplicated words" {
+test "misread repeats are warned of when the genome's own peak passes for duplicated words" {
   set_time_limit(120s)
   plant = samples.crop(List.filled(7, 100), decay: 0.0, differing_bases: 0.0, error_rate: 0.005)
   expect warnings_for(plant.sequence().histogram) == [:duplicated, :misread_repeats, :too_small]
@@ -66,7 +66,7 @@ test "a small contaminant that passes for the one-copy peak is warned of" {
   expect warnings_for(input) == [:duplicated]
 }
 
-test "the same plant without a contaminant gets no warning" {
+test "a clean plant with 40% of its words differing gets no warning" {
   expect warnings_for(samples.ideal(20.0, [8e7, 6e7])).is_empty()
 }
 
