@@ -2,10 +2,8 @@
 import server/scenarios { CommandResult, run_command, start_command }
 import ./accuracy
 import ./samples
-
-fn with_tool(scene: fn()) {
-  scenarios.run(main, autostart: false, files: [("shallow", "1 9000\n2 800\n3 70\n4 6\n")], scene)
-}
+import ./command/inputs
+import ./command/runs { check_column, figures_in, report_for, with_tool }
 
 test "the histogram comes from a file or from standard input" with scenarios {
   with_tool(() => {
@@ -91,16 +89,6 @@ test "with no valley, no size is given" with scenarios {
   })
 }
 
-// 100 million unique bases, with a fifth of the words differing, at a word depth of 40.
-fn outbred() -> Text { samples.ideal(20.0, [4e7, 8e7]) }
-
-// The report of a run that gives a size, with single spaces between its words.
-fn report_for(input: Str, arguments: Str = "") -> Text {
-  run = run_command(arguments, input: input)
-  expect run.exit_code == 0 and run.stderr == ""
-  run.stdout.words().list().join(" ")
-}
-
 test "a clear histogram gets one column of figures" with scenarios {
   stdout = """
     Genome size (bases)               125,007,669
@@ -119,7 +107,7 @@ test "a clear histogram gets one column of figures" with scenarios {
 
     """
 
-  input = outbred() + "1000000000 1\n"  // This adds 25 million repeated bases.
+  input = inputs.outbred() + "1000000000 1\n"  // This adds 25 million repeated bases.
   with_tool(() => {
     expect run_command("", input: input) == CommandResult { stdout }
   })
@@ -137,14 +125,14 @@ test "both interpretations are shown when half the depth fits as well" with scen
 
 test "the word length turns differing words into differing bases" with scenarios {
   with_tool(() => {
-    expect report_for(outbred(), "-k 31").contains("between copies 0.72%")
+    expect report_for(inputs.outbred(), "-k 31").contains("between copies 0.72%")
     expect run_command("-k 0 shallow").exit_code == 2
   })
 }
 
 test "a capped histogram and a polyploid's each get a warning" with scenarios {
   with_tool(() => {
-    expect report_for(outbred() + "10001 5000\n").contains("seems capped at 10,001")
+    expect report_for(inputs.outbred() + "10001 5000\n").contains("seems capped at 10,001")
     expect report_for(samples.ideal(50.0, [4e7, 4e7, 1e8])).contains("the peaks fit poorly")
     expect report_for(samples.ideal(20.0, [6e7, 3e7, 2e7, 1e8])).contains("may be a polyploid")
   })
@@ -152,9 +140,9 @@ test "a capped histogram and a polyploid's each get a warning" with scenarios {
 
 test "more sequencing is needed below the target depth, and not at it" with scenarios {
   with_tool(() => {
-    expect report_for(outbred(), "--target-depth 40").contains("sequencing: not needed")
-    expect report_for(outbred(), "--target-depth 41").contains(": needed. It takes 3% more")
-    expect report_for(outbred(), "--target-depth 44").contains(": needed. It takes 10% more")
+    expect report_for(inputs.outbred(), "--target-depth 40").contains("sequencing: not needed")
+    expect report_for(inputs.outbred(), "--target-depth 41").contains(": needed. It takes 3% more")
+    expect report_for(inputs.outbred(), "--target-depth 44").contains(": needed. It takes 10% more")
     expect report_for(samples.ideal(7.5, [4e7, 8e7])).contains(": needed. It takes 100% more")
   })
 }
@@ -304,7 +292,7 @@ test "a peak that fits poorly at every depth is shown at all three" with scenari
 }
 
 test "very deep repeats get a warning, which depends on the word length" with scenarios {
-  input = outbred() + "8000 700000\n9000 1\n"
+  input = inputs.outbred() + "8000 700000\n9000 1\n"
   with_tool(() => {
     expect report_for(input, "-k 31").contains("their misreadings could make the tallest peak")
     expect not report_for(input).contains("Warning")
@@ -369,9 +357,6 @@ test "a chloroplast that's taken for the genome is warned of" with scenarios {
   })
 }
 
-// A plant that's read at 0.5x.
-const chloroplast: Str = embed "cases/chloroplast.histo"
-
 test "a chloroplast's depth isn't said to be enough" with scenarios {
   stdout = """
     Halving the depth fits about as well or better, and the histogram can't choose between
@@ -398,12 +383,9 @@ test "a chloroplast's depth isn't said to be enough" with scenarios {
     """
 
   with_tool(() => {
-    expect run_command("", input: chloroplast) == CommandResult { stdout }
+    expect run_command("", input: inputs.chloroplast) == CommandResult { stdout }
   })
 }
-
-// A plant that's read at 60x, and a contaminant at 10x.
-const contaminated: Str = embed "cases/contaminated.histo"
 
 test "a contaminant's depth isn't used to ask for more reads" with scenarios {
   stdout = """
@@ -431,7 +413,7 @@ test "a contaminant's depth isn't used to ask for more reads" with scenarios {
     """
 
   with_tool(() => {
-    expect run_command("", input: contaminated) == CommandResult { stdout }
+    expect run_command("", input: inputs.contaminated) == CommandResult { stdout }
   })
 }
 
@@ -465,17 +447,9 @@ test "with misread repeats, the depth can be enough but isn't said to fall short
 
     """
 
-  input = outbred() + "8000 1500000\n9000 1\n"
+  input = inputs.outbred() + "8000 1500000\n9000 1\n"
   with_tool(() => {
     expect run_command(arguments, input: input) == CommandResult { stdout }
-  })
-}
-
-// The figures in a row of a report, one for each column.
-fn figures_in(report: Str, label: Str) -> List<F64> {
-  row = report.lines().first_where(line => line.starts_with(label)) else panic("no row for {label}")
-  row.trim_prefix(label).words().map(cell => {
-    cell.replace(",", "").trim_chars(ascii_set("x%")).to_float() else panic("{cell} is no number")
   })
 }
 
@@ -483,12 +457,9 @@ fn has_one_figure(report: Str, label: Str, expected: F64, margin: F64) -> Bool {
   figures_in(report, label) is [figure] and (figure - expected).abs() <= margin
 }
 
-// 500 million bases, 0.05% of which differ, read at 36x.
-const inbred: Str = embed "cases/inbred.histo"
-
 test "an inbred line's few differing words aren't taken for its first peak" with scenarios {
   with_tool(() => {
-    CommandResult { exit_code, stdout, .. } = run_command("--inbred", input: inbred)
+    CommandResult { exit_code, stdout, .. } = run_command("--inbred", input: inputs.inbred)
     expect exit_code == 0 and not stdout.contains("Warning")
     expect has_one_figure(stdout, "Genome size (bases)", 5e8, margin: 5e6)
     expect has_one_figure(stdout, "Word depth", 36.0, margin: 0.36)
@@ -515,7 +486,7 @@ test "an inbred line with no valley gets no size" with scenarios {
     """
 
   with_tool(() => {
-    run = run_command("--inbred", input: "1 900\n2 80\n3 7\n")
+    run = run_command("--inbred", input: inputs.no_valley)
     expect run == CommandResult { exit_code: 1, stdout }
   })
 }
@@ -548,7 +519,7 @@ test "with --inbred, no histogram's copies are shown to differ by over 0.1%" (
 
 test "an outbred plant that's said to be inbred keeps the bound at any word length" with scenarios {
   word_length = each(1, 21, 31, 127, 5000, Int.max_value())
-  input = each(outbred(), samples.ideal(20.0, [1e8]), "1 20\n12 208\n13 343\n14 1\n15 1\n")
+  input = each(inputs.outbred(), samples.ideal(20.0, [1e8]), "1 20\n12 208\n13 343\n14 1\n15 1\n")
   with_tool(() => {
     run = run_command("--inbred -k {word_length}", input: input)
     expect figures_in(run.stdout, "Bases differing between copies").all(percent => percent <= 0.1)
@@ -604,13 +575,6 @@ test "a diploid that's 69% duplicated gets its true column beside the halved one
     expect figures_in(stdout, "Word depth") == [12.0, 24.0]
     expect figures_in(stdout, "Repeated share") is [_, share] and (share - 69.0).abs() <= 1.0
   })
-}
-
-// Expects a column that's close to this size and depth, and returns its position.
-fn check_column(shown: Str, size: F64, depth: F64, within: F64) -> Int {
-  (sizes, depths) = (figures_in(shown, "Genome size (bases)"), figures_in(shown, "Word depth"))
-  columns = List.filled_by(sizes.size, at => accuracy.Column { size: sizes[at], depth: depths[at] })
-  accuracy.check_columns(columns, size, depth, within)
 }
 
 // Each has 100 million bases, 4% of which differ, and was read at 40x. A twentieth of the first was
@@ -717,7 +681,7 @@ test "a small, shallow contaminant adds no column of four times the size" with s
 test "a ploidy outside 2 to 6 is refused" with scenarios {
   ploidy = each("7", "1", "0", "-4", "3.5", "four")
   with_tool(() => {
-    run = run_command("--ploidy {ploidy}", input: "1 900\n2 80\n3 7\n")
+    run = run_command("--ploidy {ploidy}", input: inputs.no_valley)
     expect run.exit_code == 2 and run.stdout == "" and run.stderr.contains("--ploidy")
   })
 }
@@ -725,7 +689,7 @@ test "a ploidy outside 2 to 6 is refused" with scenarios {
 test "an inbred polyploid is to be sized with --inbred alone" with scenarios {
   ploidy = each(3..=6)
   with_tool(() => {
-    run = run_command("--ploidy {ploidy} --inbred", input: "1 900\n2 80\n3 7\n")
+    run = run_command("--ploidy {ploidy} --inbred", input: inputs.no_valley)
     expect run.exit_code == 2 and run.stdout == ""
     expect run.stderr.contains("an inbred polyploid, such as wheat, with --inbred alone")
   })
@@ -734,8 +698,8 @@ test "an inbred polyploid is to be sized with --inbred alone" with scenarios {
 test "a ploidy of 2 is the default, with or without --inbred" with scenarios {
   arguments = each("", "--inbred")
   with_tool(() => {
-    expect run_command("--ploidy 2 {arguments}", input: inbred)
-      == run_command(arguments, input: inbred)
+    expect run_command("--ploidy 2 {arguments}", input: inputs.inbred)
+      == run_command(arguments, input: inputs.inbred)
   })
 }
 
@@ -750,7 +714,7 @@ test "a polyploid with no valley gets no size" with scenarios {
     """
 
   with_tool(() => {
-    run = run_command("--ploidy 5", input: "1 900\n2 80\n3 7\n")
+    run = run_command("--ploidy 5", input: inputs.no_valley)
     expect run == CommandResult { exit_code: 1, stdout }
   })
 }
@@ -925,7 +889,7 @@ test "an expected size leaves a report with no size as it is" with scenarios {
     """
 
   with_tool(() => {
-    run = run_command("--expected-size 500000000", input: "1 900\n2 80\n3 7\n")
+    run = run_command("--expected-size 500000000", input: inputs.no_valley)
     expect run == CommandResult { exit_code: 1, stdout }
   })
 }
@@ -933,7 +897,7 @@ test "an expected size leaves a report with no size as it is" with scenarios {
 test "an expected size that isn't a whole number from 1 to 2^63 - 1 is refused" with scenarios {
   size = each("0", "-5", "9223372036854775808", "1.5", "5e8", "500M", "5,000", "5_000", "0x10", "")
   with_tool(() => {
-    run = run_command("--expected-size {size}", input: "1 900\n2 80\n3 7\n")
+    run = run_command("--expected-size {size}", input: inputs.no_valley)
     expect run.exit_code == 2 and run.stdout == "" and run.stderr.contains("--expected-size")
   })
 }
@@ -1025,7 +989,7 @@ test "a match is measured against the target that's given" with scenarios {
 }
 
 test "a match doesn't make a doubtful peak the plant's own" with scenarios {
-  (input, size) = each((chloroplast, 130_000), (contaminated, 1_600_000_000))
+  (input, size) = each((inputs.chloroplast, 130_000), (inputs.contaminated, 1_600_000_000))
   with_tool(() => {
     shown = report_for(input, "--expected-size {size}")
     expect shown.contains(" matches the expected size") and not shown.contains("Nothing here")
