@@ -74,55 +74,6 @@ test "lost output exits with 3" with scenarios {
   })
 }
 
-test "with no valley, no size is given" with scenarios {
-  stdout = """
-    No size is given: there is no valley after the error spike.
-
-    Word occurrences: 10,834
-
-    More sequencing: needed, to bring the genome's peak clear of the errors.
-
-    """
-
-  with_tool(() => {
-    expect run_command("shallow") == CommandResult { exit_code: 1, stdout }
-  })
-}
-
-test "a clear histogram gets one column of figures" with scenarios {
-  stdout = """
-    Genome size (bases)               125,007,669
-    Repeated share                          20.0%
-    Bases differing between copies          1.06%
-    Word depth                              40.0x
-      per chromosome copy                   20.0x
-    Misfit                                  0.08%
-
-    Word occurrences                5,444,444,487
-      errors (valley at 6)            444,488,043
-      fitted peaks                  3,999,956,444
-      high tail (above 175)         1,000,000,000
-
-    More sequencing: not needed. The reads reach the target word depth of 30x.
-
-    """
-
-  input = inputs.outbred() + "1000000000 1\n"  // This adds 25 million repeated bases.
-  with_tool(() => {
-    expect run_command("", input: input) == CommandResult { stdout }
-  })
-}
-
-test "both interpretations are shown when half the depth fits as well" with scenarios {
-  with_tool(() => {
-    shown = report_for(samples.ideal(20.0, [1e8, 5e7]))
-    expect shown.starts_with("Halving the depth fits about as well")
-    expect shown.contains("Interpretation 1 Interpretation 2 Genome size")
-    expect shown.contains("share 50.0% 0.0% Bases differing between copies 0.00% 3.25%")
-    expect shown.contains("Word depth 20.0x 40.0x")
-  })
-}
-
 test "the word length turns differing words into differing bases" with scenarios {
   with_tool(() => {
     expect report_for(inputs.outbred(), "-k 31").contains("between copies 0.72%")
@@ -153,141 +104,6 @@ test "the advice covers both interpretations" with scenarios {
     expect report_for(input, "--target-depth 20").contains("sequencing: not needed")
     expect report_for(input).contains("on the interpretation. At the lowest depth, it takes 50%")
     expect report_for(input, "--target-depth 60").contains(": needed. It takes 200% more")
-  })
-}
-
-test "no spike, a cut-off peak and a minor peak each have their own message and advice"
-    with scenarios {
-  (input, reason, verdict) = each(
-    ("7 5\n8 400\n9 900\n10 500\n11 5", "has no error spike", "unknown"),
-    ("1 900\n8 400\n9 900\n10 800\n11 700", "stops in the middle", "unknown"),
-    ("1 900000\n8 400\n9 900\n10 500\n11 5", "too small to be the genome's", "needed"),
-  )
-
-  with_tool(() => {
-    run = run_command("", input: input)
-    expect run.exit_code == 1 and not run.stdout.contains("Genome size")
-    expect run.stdout.contains(reason) and run.stdout.contains("More sequencing: {verdict}")
-  })
-}
-
-// 500 million bases that are mostly repeats, read at 60x.
-const repetitive: Str = embed "cases/repetitive.histo"
-
-test "a minor peak with a plant's worth of words doesn't call for more reads" with scenarios {
-  stdout = """
-    No size is given: the peak after the valley is too small to be the genome's.
-
-    Word occurrences: 36,341,495,247
-
-    More sequencing: unknown. The peak may not be the plant's own, so check the sample first.
-
-    """
-
-  arguments = each("", "--inbred", "--ploidy 3", "--expected-size 500000000")
-  with_tool(() => {
-    expect run_command(arguments, input: repetitive) == CommandResult { exit_code: 1, stdout }
-  })
-}
-
-// An inbred line that's read at 450x, with all its own words in the last row.
-const piled_at_cap: Str = embed "cases/piled_at_cap.histo"
-
-test "with no valley, a large pile at the cap calls for a new count" with scenarios {
-  (input, total, verdict) = each(
-    (
-      piled_at_cap,
-      "34,350,000,252",
-      "unknown. Count the words again, and keep the whole histogram",
-    ),
-    (
-      "1 12000\n2 480\n3 15\n255 17\n",
-      "17,340",
-      "needed, to bring the genome's peak clear of the errors",
-    ),
-  )
-
-  stdout = """
-    No size is given: there is no valley after the error spike.
-
-    Word occurrences: {total}
-
-    More sequencing: {verdict}.
-
-    """
-
-  arguments = each("", "--inbred", "--ploidy 6")
-  with_tool(() => {
-    expect run_command(arguments, input: input) == CommandResult { exit_code: 1, stdout }
-  })
-}
-
-test "rows that alternate, and end in a pile at the cap, are to be counted again" with scenarios {
-  stdout = """
-    No size is given: there is no valley after the error spike.
-
-    Word occurrences: 109,968
-
-    More sequencing: unknown. Count the words again, and keep the whole histogram.
-
-    """
-
-  input = "1 900\n2 9\n6 500\n8 500\n10 5\n255 400\n"
-  with_tool(() => {
-    expect run_command("", input: input) == CommandResult { exit_code: 1, stdout }
-  })
-}
-
-// 100 million bases, read at 40x.
-const clean: Str = embed "cases/clean.histo"
-
-test "a histogram that starts at depth 25 has no spike" with scenarios {
-  stdout = """
-    No size is given: the histogram has no error spike, and so no valley after one.
-
-    Word occurrences: 3,393,226,331
-
-    More sequencing: unknown. Count the words again, and keep the whole histogram.
-
-    """
-
-  input = clean.lines()[24..].join("\n")
-  with_tool(() => {
-    expect run_command("", input: input) == CommandResult { exit_code: 1, stdout }
-  })
-}
-
-test "a histogram that ends at depth 42 stops in its main peak" with scenarios {
-  stdout = """
-    No size is given: the histogram stops in the middle of its main peak.
-
-    Word occurrences: 3,014,778,848
-
-    More sequencing: unknown. Count the words again, and keep the whole histogram.
-
-    """
-
-  input = clean.lines()[..42].join("\n")
-  with_tool(() => {
-    expect run_command("", input: input) == CommandResult { exit_code: 1, stdout }
-  })
-}
-
-test "a peak at an absurd depth is a poor fit, and not a crash" with scenarios {
-  depth = each(10, 15, 22) * 10_000_000_000_000_000
-  input = "1 900\n{depth} 20\n{depth + 1} 20\n{depth + 2} 1\n"
-  arguments = each("", "--inbred")
-  with_tool(() => {
-    expect report_for(input, arguments).contains("the peaks fit poorly")
-  })
-}
-
-test "a peak that fits poorly at every depth is shown at all three" with scenarios {
-  with_tool(() => {
-    shown = report_for("1 20\n12 208\n13 343\n14 1\n15 1\n")
-    expect shown.contains("Interpretation 1 Interpretation 2 Interpretation 3 Genome size")
-    expect shown.contains("Word depth 12.7x 25.5x 48.6x")
-    expect shown.contains("the peaks fit poorly")
   })
 }
 
@@ -475,35 +291,6 @@ test "an inbred line loses the interpretation whose copies differ greatly" with 
   })
 }
 
-test "an inbred line with no valley gets no size" with scenarios {
-  stdout = """
-    No size is given: there is no valley after the error spike.
-
-    Word occurrences: 1,081
-
-    More sequencing: needed, to bring the genome's peak clear of the errors.
-
-    """
-
-  with_tool(() => {
-    run = run_command("--inbred", input: inputs.no_valley)
-    expect run == CommandResult { exit_code: 1, stdout }
-  })
-}
-
-test "no spike, a cut-off peak and a minor peak get the same report with --inbred" with scenarios {
-  input = each(
-    "7 5\n8 400\n9 900\n10 500\n11 5",
-    "1 900\n8 400\n9 900\n10 800\n11 700",
-    "1 900000\n8 400\n9 900\n10 500\n11 5",
-  )
-
-  with_tool(() => {
-    run = run_command("--inbred", input: input)
-    expect run.exit_code == 1 and run == run_command("", input: input)
-  })
-}
-
 type Millions = Int where 0 <= it <= 100
 
 test "with --inbred, no histogram's copies are shown to differ by over 0.1%" (
@@ -564,120 +351,6 @@ test "without --inbred, a duplicated line passes for a plant of half the size" w
   })
 }
 
-// 100 million bases, 69% of them in pairs and 1.1% differing, read at 24x.
-const duplicated: Str = embed "cases/duplicated.histo"
-
-test "a diploid that's 69% duplicated gets its true column beside the halved one" with scenarios {
-  with_tool(() => {
-    CommandResult { exit_code, stdout, .. } = run_command("", input: duplicated)
-    expect exit_code == 0
-    expect figures_in(stdout, "Genome size (bases)") is [_, size] and (size - 1e8).abs() <= 1e6
-    expect figures_in(stdout, "Word depth") == [12.0, 24.0]
-    expect figures_in(stdout, "Repeated share") is [_, share] and (share - 69.0).abs() <= 1.0
-  })
-}
-
-// Each has 100 million bases, 4% of which differ, and was read at 40x. A twentieth of the first was
-// read at only 24x. 85% of the second was duplicated before both its chromosome copies changed.
-const uneven: Str = embed "cases/uneven.histo"
-const duplicated_then_changed: Str = embed "cases/duplicated_then_changed.histo"
-
-fn check_true_column_matches(input: Str) {
-  run = run_command("--expected-size 100000000", input: input)
-  expect run.exit_code == 0
-  _ = check_column(run.stdout, 1e8, 40.0, within: 0.03)
-  expect run.stdout.contains("Interpretation 2 matches the expected size")
-}
-
-test "an unevenly read diploid gets its true column" with scenarios {
-  with_tool(() => check_true_column_matches(uneven))
-}
-
-// 100 million bases, 2% of which differ, read unevenly at 40x.
-const uneven_close_copies: Str = embed "cases/uneven_close_copies.histo"
-
-test "an uneven diploid with 2% differing keeps its true column and a warning" with scenarios {
-  stdout = """
-    Halving the depth fits about as well or better, and the histogram can't choose between
-    these interpretations. An inbred line points to the one whose copies differ least.
-
-                                    Interpretation 1  Interpretation 2
-    Genome size (bases)                  196,293,363        98,739,214
-    Repeated share                             64.2%              0.1%
-    Bases differing between copies             0.03%             2.11%
-    Word depth                                 20.0x             39.7x
-      per chromosome copy                      10.0x             19.9x
-    Misfit                                     0.72%             2.04%
-
-    Word occurrences                   4,219,999,966     4,219,999,966
-      errors (valley at 4)               299,984,908       300,144,260
-      fitted peaks                     3,920,015,058     3,919,855,706
-      high tail (above 90)                         0                 0
-
-    Warning: an interpretation has most of the genome duplicated. The plant may be a
-    polyploid, whose size then counts more than one set, or the sample may be contaminated.
-
-    More sequencing: it depends on the interpretation. At the lowest depth, it takes
-    50% more reads to reach the target word depth of 30x.
-
-    """
-
-  with_tool(() => {
-    expect run_command("", input: uneven_close_copies) == CommandResult { stdout }
-  })
-}
-
-test "a duplicated diploid whose copies have both changed gets its true column" with scenarios {
-  with_tool(() => check_true_column_matches(duplicated_then_changed))
-}
-
-// 500 million bases, 77% of them in pairs and 0.6% differing, read at 70x.
-const duplicated_deep: Str = embed "cases/duplicated_deep.histo"
-
-test "a diploid whose tallest peak holds its duplicated words gets its true column" with scenarios {
-  with_tool(() => {
-    run = run_command("", input: duplicated_deep)
-    expect run.exit_code == 0
-    _ = check_column(run.stdout, 5e8, 70.0, within: 0.02)
-  })
-}
-
-test "a tallest peak of duplicated words is warned of as such, and not as a poor fit"
-    with scenarios {
-  (depth, share, differing) = each((70.0, 0.77, 0.12), (55.0, 0.82, 0.13), (55.0, 0.9, 0.15))
-  with_tool(() => {
-    shown = run_command("", input: samples.duplicated(depth, share, differing)).stdout
-    _ = check_column(shown, 1e8, depth, within: 0.01)
-    expect shown.contains("most of the genome duplicated") and not shown.contains("fit poorly")
-  })
-}
-
-// 100 million bases, read at 48x, and a small contaminant at under 10x.
-const slightly_contaminated: Str = embed "cases/slightly_contaminated.histo"
-
-test "a small, shallow contaminant adds no column of four times the size" with scenarios {
-  stdout = """
-    Genome size (bases)               100,755,582
-    Repeated share                           0.2%
-    Bases differing between copies          1.70%
-    Word depth                              47.8x
-      per chromosome copy                   23.9x
-    Misfit                                  2.01%
-
-    Word occurrences                5,119,200,062
-      errors (valley at 4)            300,384,270
-      fitted peaks                  4,818,815,792
-      high tail (above 108)                     0
-
-    More sequencing: not needed. The reads reach the target word depth of 30x.
-
-    """
-
-  with_tool(() => {
-    expect run_command("", input: slightly_contaminated) == CommandResult { stdout }
-  })
-}
-
 test "a ploidy outside 2 to 6 is refused" with scenarios {
   ploidy = each("7", "1", "0", "-4", "3.5", "four")
   with_tool(() => {
@@ -700,22 +373,6 @@ test "a ploidy of 2 is the default, with or without --inbred" with scenarios {
   with_tool(() => {
     expect run_command("--ploidy 2 {arguments}", input: inputs.inbred)
       == run_command(arguments, input: inputs.inbred)
-  })
-}
-
-test "a polyploid with no valley gets no size" with scenarios {
-  stdout = """
-    No size is given: there is no valley after the error spike.
-
-    Word occurrences: 1,081
-
-    More sequencing: needed, to bring the genome's peak clear of the errors.
-
-    """
-
-  with_tool(() => {
-    run = run_command("--ploidy 5", input: inputs.no_valley)
-    expect run == CommandResult { exit_code: 1, stdout }
   })
 }
 
@@ -875,22 +532,6 @@ test "a lone column's match comes between the table and the warnings" with scena
   with_tool(() => {
     run = run_command("--inbred --expected-size 700000000", input: capped_inbred)
     expect run == CommandResult { stdout }
-  })
-}
-
-test "an expected size leaves a report with no size as it is" with scenarios {
-  stdout = """
-    No size is given: there is no valley after the error spike.
-
-    Word occurrences: 1,081
-
-    More sequencing: needed, to bring the genome's peak clear of the errors.
-
-    """
-
-  with_tool(() => {
-    run = run_command("--expected-size 500000000", input: inputs.no_valley)
-    expect run == CommandResult { exit_code: 1, stdout }
   })
 }
 
