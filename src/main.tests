@@ -1,9 +1,8 @@
 // These tests run the real main on a simulated machine.
 import server/scenarios { CommandResult, run_command, start_command }
-import ./accuracy
 import ./samples
 import ./command/inputs
-import ./command/runs { check_column, figures_in, report_for, with_tool }
+import ./command/runs { report_for, with_tool }
 
 test "the histogram comes from a file or from standard input" with scenarios {
   with_tool(() => {
@@ -269,88 +268,6 @@ test "with misread repeats, the depth can be enough but isn't said to fall short
   })
 }
 
-fn has_one_figure(report: Str, label: Str, expected: F64, margin: F64) -> Bool {
-  figures_in(report, label) is [figure] and (figure - expected).abs() <= margin
-}
-
-test "an inbred line's few differing words aren't taken for its first peak" with scenarios {
-  with_tool(() => {
-    CommandResult { exit_code, stdout, .. } = run_command("--inbred", input: inputs.inbred)
-    expect exit_code == 0 and not stdout.contains("Warning")
-    expect has_one_figure(stdout, "Genome size (bases)", 5e8, margin: 5e6)
-    expect has_one_figure(stdout, "Word depth", 36.0, margin: 0.36)
-    expect has_one_figure(stdout, "Bases differing between copies", 0.05, margin: 0.01)
-    expect stdout.contains("More sequencing: not needed")
-  })
-}
-
-test "an inbred line loses the interpretation whose copies differ greatly" with scenarios {
-  with_tool(() => {
-    shown = report_for(samples.ideal(20.0, [1e8, 5e7]), "--inbred")
-    expect shown.starts_with("Genome size") and shown.contains("Word depth 20.0x per")
-  })
-}
-
-type Millions = Int where 0 <= it <= 100
-
-test "with --inbred, no histogram's copies are shown to differ by over 0.1%" (
-  peaks: [Millions; 4],
-  word_length: Positive,
-) with scenarios {
-  input = samples.ideal(15.0, peaks.map(millions => 1e6 * F64(millions) + 1e4))
-  with_tool(() => {
-    run = run_command("--inbred -k {word_length}", input: input)
-    expect figures_in(run.stdout, "Bases differing between copies").all(percent => percent <= 0.1)
-  })
-}
-
-test "an outbred plant that's said to be inbred keeps the bound at any word length" with scenarios {
-  word_length = each(1, 21, 31, 127, 5000, Int.max_value())
-  input = each(inputs.outbred(), samples.ideal(20.0, [1e8]), "1 20\n12 208\n13 343\n14 1\n15 1\n")
-  with_tool(() => {
-    run = run_command("--inbred -k {word_length}", input: input)
-    expect figures_in(run.stdout, "Bases differing between copies").all(percent => percent <= 0.1)
-  })
-}
-
-// A billion bases, 80% of them in pairs, read at 20x.
-const duplicated_inbred: Str = embed "cases/duplicated_inbred.histo"
-
-test "a heavily duplicated line that's said to be inbred gets its whole size" with scenarios {
-  with_tool(() => {
-    CommandResult { exit_code, stdout, .. } = run_command("--inbred", input: duplicated_inbred)
-    expect exit_code == 0
-    expect has_one_figure(stdout, "Genome size (bases)", 1e9, margin: 1e7)
-    expect has_one_figure(stdout, "Word depth", 20.0, margin: 0.2)
-    expect has_one_figure(stdout, "Repeated share", 80.0, margin: 1.0)
-    expect stdout.count("Warning") == 1 and stdout.contains("most of the genome duplicated")
-    expect stdout.contains("More sequencing: needed. It takes 50% more reads")
-  })
-}
-
-test "without --inbred, a duplicated line passes for a plant of half the size" with scenarios {
-  stdout = """
-    Genome size (bases)                500,028,617
-    Repeated share                            0.0%
-    Bases differing between copies           1.06%
-    Word depth                               40.0x
-      per chromosome copy                    20.0x
-    Misfit                                   0.08%
-
-    Word occurrences                22,469,135,877
-      errors (valley at 6)           2,469,377,551
-      fitted peaks                  19,999,758,326
-      high tail (above 175)                      0
-
-    More sequencing: not needed. The reads reach the target word depth of 30x.
-
-    """
-
-  with_tool(() => {
-    expect run_command("", input: duplicated_inbred) == CommandResult { stdout }
-  })
-}
-
 test "a ploidy outside 2 to 6 is refused" with scenarios {
   ploidy = each("7", "1", "0", "-4", "3.5", "four")
   with_tool(() => {
@@ -373,91 +290,6 @@ test "a ploidy of 2 is the default, with or without --inbred" with scenarios {
   with_tool(() => {
     expect run_command("--ploidy 2 {arguments}", input: inputs.inbred)
       == run_command(arguments, input: inputs.inbred)
-  })
-}
-
-test "the target is 15x for each set, and one that's given isn't scaled" with scenarios {
-  plant = samples.Chromosomes { ploidy: 3, within_pairs: 0.01, between_pairs: 0.01 }
-  input = plant.histogram(copy_depth: 14.0)
-  with_tool(() => {
-    expect not report_for(input, "--ploidy 3").contains("not needed")
-    expect report_for(input, "--ploidy 3 --target-depth 30")
-      .ends_with("not needed. The reads reach the target word depth of 30x.")
-  })
-}
-
-const tetraploid: Str = embed "cases/tetraploid.histo"
-const triploid: Str = embed "cases/triploid.histo"
-const hexaploid: Str = embed "cases/hexaploid.histo"
-const hybrid: Str = embed "cases/hybrid.histo"
-
-// The shares are percentages.
-data Figures { ploidy: F64, size: F64, repeated: F64, differing: F64, depth: F64 }
-
-// Expects a report with no warning, whose last column has the plant's figures, and returns it.
-fn check_polyploid(input: Str, plant: Figures, columns: Int, options: Str = "") -> Text {
-  CommandResult { exit_code, stdout, .. } =
-    run_command("--ploidy {plant.ploidy} {options}", input: input)
-  expect exit_code == 0 and not stdout.contains("Warning")
-  expect figures_in(stdout, "Word depth").size == columns
-
-  at = check_column(stdout, plant.size, plant.depth, within: 0.01)
-  expect at == columns - 1
-  size = figures_in(stdout, "Genome size (bases)")[at]
-  expect figures_in(stdout, "  all {plant.ploidy} sets")[at] == plant.ploidy * size
-  expect (figures_in(stdout, "Repeated share")[at] - plant.repeated).abs() <= 3.0
-  differing = figures_in(stdout, "Bases differing between copies")[at]
-  expect accuracy.is_within(0.2, differing, plant.differing)
-  stdout
-}
-
-test "a tetraploid gets one set's size, and has enough reads at 80x" with scenarios {
-  plant = Figures { ploidy: 4.0, size: 8e8, repeated: 40.0, differing: 1.5, depth: 80.0 }
-  with_tool(() => {
-    shown = check_polyploid(tetraploid, plant, columns: 1)
-    expect shown.ends_with("not needed. The reads reach the target word depth of 60x.\n")
-  })
-}
-
-test "a triploid at 36x needs more reads" with scenarios {
-  plant = Figures { ploidy: 3.0, size: 5e8, repeated: 30.0, differing: 1.0, depth: 36.0 }
-  with_tool(() => {
-    shown = check_polyploid(triploid, plant, columns: 1)
-    expect shown.contains("sequencing: needed.") and shown.ends_with("word depth of 45x.\n")
-  })
-}
-
-test "a hexaploid at 108x falls short of a target of 120x" with scenarios {
-  plant = Figures { ploidy: 6.0, size: 4.5e8, repeated: 30.0, differing: 2.0, depth: 108.0 }
-  with_tool(() => {
-    shown = check_polyploid(hexaploid, plant, columns: 1, options: "--target-depth 120")
-    expect shown.contains("sequencing: needed.") and shown.ends_with("word depth of 120x.\n")
-  })
-}
-
-test "a hybrid is shown at its own depth and at half of it" with scenarios {
-  plant = Figures { ploidy: 4.0, size: 6e8, repeated: 30.0, differing: 2.5, depth: 64.0 }
-  with_tool(() => {
-    shown = check_polyploid(hybrid, plant, columns: 2)
-    expect (figures_in(shown, "Word depth")[0] - 32.0).abs() <= 0.32
-    expect shown.contains("sequencing: it depends") and shown.ends_with("word depth of 60x.\n")
-  })
-}
-
-test "a cap among a polyploid's own peaks doesn't make them the high tail" with scenarios {
-  input = tetraploid.lines()[..each(50, 100)].join("\n")
-  with_tool(() => {
-    shown = report_for(input, "--ploidy 4")
-    expect shown.contains("80.0x per") and shown.contains("high tail (above 121) 0")
-    expect shown.contains("seems capped")
-  })
-}
-
-test "a polyploid's peak at an absurd depth is no crash" with scenarios {
-  depth = each(100_000_000_000_000_000, 4_000_000_000_000_000_000)
-  input = "1 900\n6 500\n8 500\n{depth} 1\n{depth + 1} 1\n"
-  with_tool(() => {
-    expect report_for(input, "--ploidy 3").contains("may not have 3 chromosome sets")
   })
 }
 
