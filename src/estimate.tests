@@ -223,6 +223,97 @@ test "an outbred plant that's said to be inbred gets twice its size and half its
   _ = check_inbred(samples.ideal(20.0, [4e7, 8e7]), 2e8, 20.0)
 }
 
+test "a polyploid gets one set's figures, whichever of its peaks is the tallest" {
+  set_time_limit(120s)
+  (ploidy, within_pairs, between_pairs, tallest) =
+    each((3, 0.002, 0.002, 3), (4, 0.0, 0.03, 2), (5, 0.01, 0.03, 1), (6, 0.002, 0.002, 6))
+
+  plant = Chromosomes { ploidy, within_pairs, between_pairs }
+  :sized(marks, found) = from_histogram(histogram.parse(plant.histogram(15.0)), 21, ploidy: ploidy)
+    else panic("expected a size")
+
+  expect (marks.summit - 15 * tallest).abs() <= 2
+  right = check_column(found, 1e8, 15.0 * F64(ploidy), within: 0.01)
+  expect (right.repeated_share - 0.3).abs() < 0.03
+  expect right.differing_bases is some(share) and is_within(0.05, share, plant.differing_bases())
+}
+
+fn check_polyploid(plant: Chromosomes, copy_depth: F64) {
+  found = interpretations_of(plant.histogram(copy_depth), ploidy: plant.ploidy)
+  _ = check_column(found, 1e8, copy_depth * F64(plant.ploidy), within: 0.03)
+}
+
+test "a polyploid that's mostly in two places doesn't lose its column" {
+  set_time_limit(120s)
+  (repeated_share, differing) = each((0.7, 0.0), (0.7, 0.01), (0.8, 0.02))
+  plant = Chromosomes {
+    ploidy: 4,
+    within_pairs: differing,
+    between_pairs: differing,
+    repeated_share,
+    families: [2],
+  }
+
+  check_polyploid(plant, copy_depth: 15.0)
+}
+
+test "a hybrid triploid's deep repeats don't distort its figures" {
+  plant = Chromosomes {
+    ploidy: 3,
+    within_pairs: 0.0,
+    between_pairs: 0.03,
+    repeated_share: 0.7,
+    families: [10],
+  }
+
+  [found] = interpretations_of(plant.histogram(19.0), ploidy: 3) else panic("expected one column")
+  expect (found.repeated_share - 0.7).abs() < 0.03
+  expect found.differing_bases is some(share) and is_within(0.05, share, 0.02)
+}
+
+test "the reads of a made-up polyploid give back what it was made with" {
+  set_time_limit(120s)
+  (ploidy, differing_bases) = each((3, 0.01), (4, 0.003), (5, 0.02), (6, 0.01))
+  plant = Plant { families: [2, 2, 3, 9], differing_bases, depth: 15.0 * F64(ploidy), ploidy }
+  _ = check_figures(plant, plant.sequence())
+}
+
+type CopyDepth = Int where 15 <= it <= 25
+type RepeatedPercent = Int where 0 <= it <= 70
+type DifferingPerTenThousand = Int where 0 <= it <= 300
+
+test "a clean polyploid gets a column with its size and depth" (
+  ploidy: Sets,
+  copy_depth: CopyDepth,
+  repeated: RepeatedPercent,
+  differing: [DifferingPerTenThousand; 2],
+) {
+  set_time_limit(120s)
+  plant = Chromosomes {
+    ploidy,
+    within_pairs: F64(min(differing[0], differing[1])) / 1e4,
+    between_pairs: F64(max(differing[0], differing[1])) / 1e4,
+    repeated_share: F64(repeated) / 100.0,
+  }
+
+  check_polyploid(plant, F64(copy_depth))
+}
+
+// README.md says to size such a plant with --inbred alone.
+test "a triploid with identical copies can lose its column to the rule on lookalikes" {
+  plant = Chromosomes {
+    ploidy: 3,
+    within_pairs: 0.0,
+    between_pairs: 0.0,
+    repeated_share: 0.7,
+    families: [2, 3],
+  }
+
+  [found] = interpretations_of(plant.histogram(15.0), ploidy: 3) else panic("expected one column")
+  expect is_within(0.01, found.size, 1e8 / 3.0)
+  _ = check_inbred(plant.histogram(15.0), 1e8, 45.0)
+}
+
 test "the high tail counts toward the size, as repeats" {
   [found] = interpretations_of(samples.ideal(20.0, [4e7, 8e7]) + "1000000000 4\n")
     else panic("expected one interpretation")
@@ -327,95 +418,4 @@ test "a polyploid's histogram of any shape gives sane columns in order, or none"
     check_sane(one, total)
     expect at == 0 or one.depth > found[at - 1].depth
   }
-}
-
-test "a polyploid gets one set's figures, whichever of its peaks is the tallest" {
-  set_time_limit(120s)
-  (ploidy, within_pairs, between_pairs, tallest) =
-    each((3, 0.002, 0.002, 3), (4, 0.0, 0.03, 2), (5, 0.01, 0.03, 1), (6, 0.002, 0.002, 6))
-
-  plant = Chromosomes { ploidy, within_pairs, between_pairs }
-  :sized(marks, found) = from_histogram(histogram.parse(plant.histogram(15.0)), 21, ploidy: ploidy)
-    else panic("expected a size")
-
-  expect (marks.summit - 15 * tallest).abs() <= 2
-  right = check_column(found, 1e8, 15.0 * F64(ploidy), within: 0.01)
-  expect (right.repeated_share - 0.3).abs() < 0.03
-  expect right.differing_bases is some(share) and is_within(0.05, share, plant.differing_bases())
-}
-
-fn check_polyploid(plant: Chromosomes, copy_depth: F64) {
-  found = interpretations_of(plant.histogram(copy_depth), ploidy: plant.ploidy)
-  _ = check_column(found, 1e8, copy_depth * F64(plant.ploidy), within: 0.03)
-}
-
-test "a polyploid that's mostly in two places doesn't lose its column" {
-  set_time_limit(120s)
-  (repeated_share, differing) = each((0.7, 0.0), (0.7, 0.01), (0.8, 0.02))
-  plant = Chromosomes {
-    ploidy: 4,
-    within_pairs: differing,
-    between_pairs: differing,
-    repeated_share,
-    families: [2],
-  }
-
-  check_polyploid(plant, copy_depth: 15.0)
-}
-
-test "a hybrid triploid's deep repeats don't distort its figures" {
-  plant = Chromosomes {
-    ploidy: 3,
-    within_pairs: 0.0,
-    between_pairs: 0.03,
-    repeated_share: 0.7,
-    families: [10],
-  }
-
-  [found] = interpretations_of(plant.histogram(19.0), ploidy: 3) else panic("expected one column")
-  expect (found.repeated_share - 0.7).abs() < 0.03
-  expect found.differing_bases is some(share) and is_within(0.05, share, 0.02)
-}
-
-test "the reads of a made-up polyploid give back what it was made with" {
-  set_time_limit(120s)
-  (ploidy, differing_bases) = each((3, 0.01), (4, 0.003), (5, 0.02), (6, 0.01))
-  plant = Plant { families: [2, 2, 3, 9], differing_bases, depth: 15.0 * F64(ploidy), ploidy }
-  _ = check_figures(plant, plant.sequence())
-}
-
-type CopyDepth = Int where 15 <= it <= 25
-type RepeatedPercent = Int where 0 <= it <= 70
-type DifferingPerTenThousand = Int where 0 <= it <= 300
-
-test "a clean polyploid gets a column with its size and depth" (
-  ploidy: Sets,
-  copy_depth: CopyDepth,
-  repeated: RepeatedPercent,
-  differing: [DifferingPerTenThousand; 2],
-) {
-  set_time_limit(120s)
-  plant = Chromosomes {
-    ploidy,
-    within_pairs: F64(min(differing[0], differing[1])) / 1e4,
-    between_pairs: F64(max(differing[0], differing[1])) / 1e4,
-    repeated_share: F64(repeated) / 100.0,
-  }
-
-  check_polyploid(plant, F64(copy_depth))
-}
-
-// README.md says to size such a plant with --inbred alone.
-test "a triploid with identical copies can lose its column to the rule on lookalikes" {
-  plant = Chromosomes {
-    ploidy: 3,
-    within_pairs: 0.0,
-    between_pairs: 0.0,
-    repeated_share: 0.7,
-    families: [2, 3],
-  }
-
-  [found] = interpretations_of(plant.histogram(15.0), ploidy: 3) else panic("expected one column")
-  expect is_within(0.01, found.size, 1e8 / 3.0)
-  _ = check_inbred(plant.histogram(15.0), 1e8, 45.0)
 }
