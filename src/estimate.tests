@@ -365,11 +365,9 @@ test "wherever a histogram starts, it gets the right size or is to be counted ag
   differing: DifferingPercent,
 ) {
   text = starting_at(first, samples.duplicated(40.0, 0.3, F64(differing) / 100.0))
-  outcome = from_histogram(histogram.parse(text), samples.word_length)
-  if outcome is :sized(_, found) {
-    expect found.any(one => is_within(0.01, one.size, 1e8))
-  } else {
-    expect first > 3 and advice.advise(outcome, [], 30.0) is :unknown
+  match from_histogram(histogram.parse(text), samples.word_length) {
+    :sized(_, found) => expect found.any(one => is_within(0.01, one.size, 1e8))
+    :no_size(reason) => expect first > 3 and advice.without_size(reason) is :count_again
   }
 }
 

@@ -8,6 +8,9 @@ import ./matching
 import ./peaks { Ploidy }
 import ./warnings { Warning }
 
+// An expected size, and the position of the column that matches it.
+data Comparison { expected: Int, matched: Int? }
+
 pub fn write(
   input: Histogram,
   outcome: Estimate,
@@ -73,24 +76,23 @@ pub fn write(
       and warned == warnings.find(input, marks, found, word_length, ploidy)
   }
 
-  doubts: List<Warning> = match outcome {
-    :no_size(_) => []
-    :sized(marks, found) => warnings.find(input, marks, found, word_length, ploidy)
+  (paragraphs, verdict) = match outcome {
+    :no_size(reason) => (without_size(input, reason), advice.without_size(reason))
+    :sized(marks, found) => {
+      doubts = warnings.find(input, marks, found, word_length, ploidy)
+      comparison = expected_size.map(expected => Comparison {
+        expected,
+        matched: matching_column(found, expected),
+      })
+
+      (
+        with_size(input, marks, found, doubts, ploidy, comparison),
+        advice.with_size(found, doubts, F64(target_depth), comparison?.matched),
+      )
+    }
   }
 
-  paragraphs = match outcome {
-    :no_size(reason) => without_size(input, reason)
-    :sized(marks, found) => with_size(input, marks, found, doubts, ploidy, expected_size)
-  }
-
-  matched = if outcome is :sized(_, found) and expected_size is some(expected) {
-    matching_column(found, expected)
-  } else {
-    none
-  }
-
-  verdict = describe(advice.advise(outcome, doubts, F64(target_depth), matched), target_depth)
-  paragraphs.join("\n\n") + "\n\nMore sequencing: {verdict}.\n"
+  paragraphs.join("\n\n") + "\n\nMore sequencing: {describe(verdict, target_depth)}.\n"
 }
 
 fn describe(verdict: Advice, target_depth: Int) -> Text {
@@ -105,7 +107,7 @@ fn describe(verdict: Advice, target_depth: Int) -> Text {
       """
     :more_to_find_peak => "needed, to bring the genome's peak clear of the errors"
     :check_sample => "unknown. The peak may not be the plant's own, so check the sample first"
-    :unknown => "unknown. Count the words again, and keep the whole histogram"
+    :count_again => "unknown. Count the words again, and keep the whole histogram"
   }
 }
 
@@ -131,11 +133,11 @@ fn with_size(
   found: [Interpretation],
   doubts: [Warning],
   ploidy: Ploidy,
-  expected_size: Int?,
+  comparison: Comparison?,
 ) -> List<Text> {
   // An expected size adds one paragraph between the table and the warnings, and changes neither.
   spec table_at = if found.size > 1 { 1 } else { 0 }
-  spec warnings_at = table_at + if expected_size is none { 1 } else { 2 }
+  spec warnings_at = table_at + if comparison is none { 1 } else { 2 }
   claim result.size == warnings_at + doubts.size
   claim result[table_at] == figures(marks, found, ploidy)
   claim every at, warning in doubts {
@@ -156,7 +158,7 @@ fn with_size(
   }
 
   paragraphs.push(figures(marks, found, ploidy))
-  if expected_size is some(expected) { paragraphs.push(comparison(found, expected)) }
+  if comparison is some(compared) { paragraphs.push(compared.paragraph(found.size)) }
   for warning in doubts {
     invariant every shown: Warning {
       if warn_of(warning: shown) called { doubts.has(shown) }
@@ -172,14 +174,14 @@ fn matching_column(found: [Interpretation], expected: Int) -> Int? {
   matching.find(found.map(printed_size), expected)
 }
 
-fn comparison(found: [Interpretation], expected: Int) -> Text {
-  subject: Text = match matching_column(found, expected) {
+fn Comparison.paragraph(self, columns: Int) -> Text {
+  subject: Text = match @matched {
     none => "Nothing here"
-    some(_) if found.size == 1 => "The estimate"
+    some(_) if columns == 1 => "The estimate"
     some(at) => "Interpretation {at + 1}"
   }
 
-  "{subject} matches the expected size of {expected.with_commas()}."
+  "{subject} matches the expected size of {@expected.with_commas()}."
 }
 
 fn warning_paragraph(warning: Warning, input: Histogram, ploidy: Ploidy) -> Text {
