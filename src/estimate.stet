@@ -23,7 +23,14 @@ pub data Interpretation {
 }
 
 pub type Interpretations = List<Interpretation> where not it.is_empty()
-pub type Estimate = no_size(NoPeak) | sized(Landmarks, Interpretations)
+
+pub data Sizing {
+  marks: Landmarks,
+  tail_above: Int,  // The high tail is everything deeper than this.
+  found: Interpretations,
+}
+
+pub type Estimate = no_size(NoPeak) | sized(Sizing)
 
 pub spec fn adds_up_to(parts: Ledger, total: Int) -> Bool {
   parts.errors + parts.peaks + parts.tail == total and parts.total == total
@@ -47,28 +54,25 @@ pub fn from_histogram(
   is_inbred: Bool = false,
   ploidy: Ploidy = 2,
 ) -> Estimate {
-  claim if result is :sized(found, _) { landmarks.is_valley(input, found) }
-  claim (result is :sized(_, _)) == (landmarks.find(input, ploidy) succeeds)
-  claim if result is :sized(marks, found) {
+  claim if result is :sized(sizing) { landmarks.is_valley(input, sizing.marks) }
+  claim (result is :sized(_)) == (landmarks.find(input, ploidy) succeeds)
+  claim if result is :sized(Sizing { tail_above, found, .. }) {
     not found.is_empty() and every one in found {
       adds_up_to(one.ledger, input.total)
-        and one.ledger.tail == input.rows.sum(row => if row.depth > marks.peaks_end {
-          row.depth * row.words
-        } else {
-          0
-        })
+        and one.ledger.tail
+          == input.rows.sum(row => if row.depth > tail_above { row.depth * row.words } else { 0 })
     }
   }
 
   // Each plausible fit has an interpretation, and no other fit has one.
-  claim if ploidy == 2 and result is :sized(marks, found) {
+  claim if ploidy == 2 and result is :sized(Sizing { marks, found, .. }) {
     allowed = max_differing_words(word_length, is_inbred)
     tried = depths.candidates(Window(input, marks, allowed), marks.summit, is_inbred)
     plausible = tried.list().filter(fitted => depths.is_plausible(fitted, tried.rivals, is_inbred))
     found.size == plausible.size and every at, one in found { describes(one, plausible[at], 2) }
   }
 
-  claim if ploidy > 2 and result is :sized(_, found) {
+  claim if ploidy > 2 and result is :sized(Sizing { found, .. }) {
     marks = landmarks.find(input, ploidy)
     window = Window(input, marks, max_differing_words(word_length, is_inbred), ploidy)
     chosen = readings.choose(readings.candidates(window, marks.summit, word_length), word_length)
@@ -76,16 +80,16 @@ pub fn from_histogram(
   }
 
   // An inbred line's copies never differ by more than 0.1%, apart from a float's rounding.
-  claim if is_inbred and result is :sized(_, found) {
+  claim if is_inbred and result is :sized(Sizing { found, .. }) {
     every one in found { one.differing_bases is some(share) and share <= 0.001000001 }
   }
 
   // A polyploid's high tail starts beyond 1.5 times each word depth.
-  claim if ploidy > 2 and result is :sized(marks, found) {
-    every one in found { is_well_past(marks.peaks_end, one.depth) }
+  claim if ploidy > 2 and result is :sized(Sizing { tail_above, found, .. }) {
+    every one in found { is_well_past(tail_above, one.depth) }
   }
 
-  var marks = landmarks.find(input, ploidy) catch reason { return :no_size(reason) }
+  marks = landmarks.find(input, ploidy) catch reason { return :no_size(reason) }
   window = Window(input, marks, max_differing_words(word_length, is_inbred), ploidy)
   fits = if ploidy == 2 {
     depths.keep_plausible(depths.candidates(window, marks.summit, is_inbred), is_inbred)
@@ -93,13 +97,15 @@ pub fn from_histogram(
     readings.choose(readings.candidates(window, marks.summit, word_length), word_length)
   }
 
-  if ploidy > 2 {
-    marks.peaks_end = past_own_peaks(marks.peaks_end, fits, ploidy)
+  tail_above = if ploidy == 2 {
+    marks.fitted_end
+  } else {
+    past_own_peaks(marks.fitted_end, fits, ploidy)
   }
 
-  found = fits.map(fitted => interpret(input, marks, fitted, word_length, ploidy))
+  found = fits.map(fitted => interpret(input, marks, tail_above, fitted, word_length, ploidy))
   if is_inbred and not found.all(one => one.could_be_inbred()) { panic("a fit left its bounds") }
-  :sized(marks, found)
+  :sized(Sizing { marks, tail_above, found })
 }
 
 // A cap may end the fitted range among a polyploid's own peaks, but they're never the high tail.
@@ -135,11 +141,12 @@ fn Interpretation.could_be_inbred(self) -> Bool {
 fn interpret(
   input: Histogram,
   marks: Landmarks,
+  tail_above: Int,
   fitted: Fit,
   word_length: Int,
   ploidy: Ploidy,
 ) -> Interpretation {
-  parts = ledger.divide(input, marks.peaks_end, row => expected_errors(row, marks, fitted))
+  parts = ledger.divide(input, tail_above, row => expected_errors(row, marks, fitted))
   depth = F64(ploidy) * fitted.curve.peaks.copy_depth
   size = F64(parts.peaks + parts.tail) / depth
   Interpretation {

@@ -8,7 +8,7 @@ fn interpretations_of(
   ploidy: Ploidy = 2,
 ) -> List<Interpretation> {
   match from_histogram(histogram.parse(text), samples.word_length, is_inbred, ploidy) {
-    :sized(_, found) => found
+    :sized(sizing) => sizing.found
     :no_size(_) => []
   }
 }
@@ -229,8 +229,11 @@ test "a polyploid gets one set's figures, whichever of its peaks is the tallest"
     each((3, 0.002, 0.002, 3), (4, 0.0, 0.03, 2), (5, 0.01, 0.03, 1), (6, 0.002, 0.002, 6))
 
   plant = Chromosomes { ploidy, within_pairs, between_pairs }
-  :sized(marks, found) = from_histogram(histogram.parse(plant.histogram(15.0)), 21, ploidy: ploidy)
-    else panic("expected a size")
+  :sized(Sizing { marks, found, .. }) = from_histogram(
+    histogram.parse(plant.histogram(15.0)),
+    21,
+    ploidy: ploidy,
+  ) else panic("expected a size")
 
   expect (marks.summit - 15 * tallest).abs() <= 2
   right = check_column(found, 1e8, 15.0 * F64(ploidy), within: 0.01)
@@ -366,7 +369,7 @@ test "wherever a histogram starts, it gets the right size or is to be counted ag
 ) {
   text = starting_at(first, samples.duplicated(40.0, 0.3, F64(differing) / 100.0))
   match from_histogram(histogram.parse(text), samples.word_length) {
-    :sized(_, found) => expect found.any(one => is_within(0.01, one.size, 1e8))
+    :sized(sizing) => expect sizing.found.any(one => is_within(0.01, one.size, 1e8))
     :no_size(reason) => expect first > 3 and advice.without_size(reason) is :count_again
   }
 }

@@ -70,13 +70,13 @@ pub fn Window.new(
   ploidy: Ploidy = 2,
 ) -> Window {
   first = max(marks.spike, marks.valley.ceil_div(2))
-  span = marks.peaks_end - first + 1
+  span = marks.fitted_end - first + 1
 
   // A third of the narrowest standard deviation that the summit can have.
   width = max(marks.summit.isqrt() / 3, span.ceil_div(max_points))
   points = List.filled_by(span.ceil_div(width), index => {
     from = first + index * width
-    to = from + min(width - 1, marks.peaks_end - from)
+    to = from + min(width - 1, marks.fitted_end - from)
     Point {
       depth: (F64(from) + F64(to)) / 2.0,
       words: F64(input.words_between(from, to)) / F64(to - from + 1),
@@ -88,7 +88,7 @@ pub fn Window.new(
   Window {
     ploidy,
     points,
-    peak_words: F64(input.words_between(marks.valley, marks.peaks_end)),
+    peak_words: F64(input.words_between(marks.valley, marks.fitted_end)),
     varying_occurrences: F64(input.occurrences_between(marks.valley, varying_end)),
     is_capped: landmarks.is_capped(input),
     max_differing,

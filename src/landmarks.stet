@@ -12,14 +12,14 @@ const noise_margin = 4
 pub data Landmarks {
   spike: Int,
   valley: Int,
-  summit: Int,     // The top of the tallest peak.
-  peaks_end: Int,  // The high tail is everything deeper than this.
+  summit: Int,      // The top of the tallest peak.
+  fitted_end: Int,  // The last that the peaks are fitted to.
 }
 
 pub type NoPeak =
   | no_spike
   | no_valley(is_piled_at_cap: Bool)
-  | minor_peak(words: Int)  // The distinct words from the valley up to the high tail.
+  | minor_peak(words: Int)  // The distinct words from the valley to the fitted end.
   | cut_off
 
 // The counts fall from the spike to the valley, and rise again to the summit. Neither the fall nor
@@ -73,12 +73,12 @@ fn find_after(input: Histogram, spike: Int, ploidy: Ploidy) -> Landmarks {
   summit = find_summit(input, valley) else fail NoPeak.no_valley(is_piled_at_cap(input))
   if is_capped(input) and not falls_by_half(input, summit) { fail NoPeak.cut_off }
 
-  peaks_end = find_peaks_end(input, summit, ploidy)
-  if is_minor_peak(input, valley, peaks_end) {
-    fail NoPeak.minor_peak(input.words_between(valley, peaks_end))
+  fitted_end = find_fitted_end(input, summit, ploidy)
+  if is_minor_peak(input, valley, fitted_end) {
+    fail NoPeak.minor_peak(input.words_between(valley, fitted_end))
   }
 
-  Landmarks { spike, valley, summit, peaks_end }
+  Landmarks { spike, valley, summit, fitted_end: fitted_end }
 }
 
 // Whether the counter stopped at some depth, and dropped the deeper words or piled them in its last
@@ -167,7 +167,7 @@ fn falls_by_half(input: Histogram, summit: Int) -> Bool {
 
 // The summit may be the one-copy peak, so this takes in the words that are in up to two places on
 // every copy. For a diploid, it's 4.5 times the summit's depth.
-fn find_peaks_end(input: Histogram, summit: Int, ploidy: Ploidy) -> Int {
+fn find_fitted_end(input: Histogram, summit: Int, ploidy: Ploidy) -> Int {
   last_trusted = if is_capped(input) { input.last_row().depth - 1 } else { Int.max_value() }
   Int(min(i128(summit) * ploidy * 9 / 4, last_trusted))
 }
@@ -175,8 +175,8 @@ fn find_peaks_end(input: Histogram, summit: Int, ploidy: Ploidy) -> Int {
 // In a shallow sample the genome is still inside the spike, and the first peak is the chloroplast's
 // or a repeat's. Then the spike dwarfs the peaks, or holds too much at depths where errors are
 // rare.
-fn is_minor_peak(input: Histogram, valley: Int, peaks_end: Int) -> Bool {
-  in_peaks = input.occurrences_between(valley, peaks_end)
+fn is_minor_peak(input: Histogram, valley: Int, fitted_end: Int) -> Bool {
+  in_peaks = input.occurrences_between(valley, fitted_end)
   in_spike = input.occurrences_between(1, valley - 1)
   in_spike_foot = input.occurrences_between(deepest_spike_top + 1, valley - 1)
   in_spike.ceil_div(5) > in_peaks or in_spike_foot > in_peaks / 2

@@ -7,16 +7,16 @@ fn from_counts(counts: [Int]) -> Histogram {
 
 const one_peak: List<Int> = [9000, 900, 90, 30, 200, 700, 1000, 800, 300, 60, 5]
 
-expect find(from_counts(one_peak)) == Landmarks { spike: 1, valley: 4, summit: 7, peaks_end: 31 }
+expect find(from_counts(one_peak)) == Landmarks { spike: 1, valley: 4, summit: 7, fitted_end: 31 }
 
 test "a counter may drop the words that were seen once, or most of them" {
   counts = [each(0, 50)] + one_peak[1..]
-  expect find(from_counts(counts)) == Landmarks { spike: 2, valley: 4, summit: 7, peaks_end: 31 }
+  expect find(from_counts(counts)) == Landmarks { spike: 2, valley: 4, summit: 7, fitted_end: 31 }
 }
 
 test "a gap in the rows is a valley" {
   input = histogram.parse("1 900\n2 20\n98 90\n99 500\n100 700\n101 400\n102 3")
-  expect find(input) == Landmarks { spike: 1, valley: 3, summit: 100, peaks_end: 450 }
+  expect find(input) == Landmarks { spike: 1, valley: 3, summit: 100, fitted_end: 450 }
 }
 
 test "counts that never rise have no valley" (counts: List<u32>) {
@@ -42,7 +42,7 @@ expect find(from_counts(one_peak[..8])) fails NoPeak.cut_off
 test "a pile in the last row is left to the high tail" {
   input = from_counts(one_peak + [5000])
   expect is_capped(input) and not is_capped(from_counts(one_peak))
-  expect find(input) == Landmarks { spike: 1, valley: 4, summit: 7, peaks_end: 11 }
+  expect find(input) == Landmarks { spike: 1, valley: 4, summit: 7, fitted_end: 11 }
 }
 
 test "a repeat's peak isn't taken for a genome that's still inside the spike" {
@@ -107,13 +107,13 @@ test "from depth 4, the spike may have half the peaks' occurrences, and no more"
 
 test "a capped histogram needs its peak to fall by half before the last row" {
   up_to_cap = one_peak[..8]  // The median at its summit is 800.
-  expect find(from_counts(up_to_cap + [400, 17])).peaks_end == 9
+  expect find(from_counts(up_to_cap + [400, 17])).fitted_end == 9
   expect find(from_counts(up_to_cap + [401, 17])) fails NoPeak.cut_off
-  expect find(from_counts(up_to_cap + [401, 16])).peaks_end == 31
+  expect find(from_counts(up_to_cap + [401, 16])).fitted_end == 31
 }
 
 test "a polyploid's later peaks count against the spike too" {
   input = histogram.parse("1 200000\n{small_peak}\n66 500\n67 5")
   expect find(input) fails NoPeak.minor_peak(_)
-  expect find(input, 6) == Landmarks { spike: 1, valley: 2, summit: 10, peaks_end: 135 }
+  expect find(input, 6) == Landmarks { spike: 1, valley: 2, summit: 10, fitted_end: 135 }
 }

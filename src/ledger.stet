@@ -11,16 +11,16 @@ pub type Ledger {
 
 // `expected_errors` says how many of a row's words are errors. It comes from a fit, so it may be
 // fractional or out of range. Rounding it to whole words of that row keeps the sums exact.
-pub fn divide(input: Histogram, peaks_end: Int, expected_errors: fn(Row) -> F64) -> Ledger {
+pub fn divide(input: Histogram, tail_above: Int, expected_errors: fn(Row) -> F64) -> Ledger {
   claim result.total == input.total
   claim result.tail
-    == input.rows.sum(row => if row.depth > peaks_end { row.depth * row.words } else { 0 })
+    == input.rows.sum(row => if row.depth > tail_above { row.depth * row.words } else { 0 })
 
   var errors: Count = 0, peaks: Count = 0, tail: Count = 0
   for at, row in input.rows {
     invariant errors + peaks + tail == input.rows[..at].sum(done => done.depth * done.words)
 
-    if row.depth > peaks_end {
+    if row.depth > tail_above {
       tail += row.depth * row.words
     } else {
       wrong_words = expected_errors(row).round().to_int_clamped(0, row.words)

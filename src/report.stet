@@ -1,9 +1,9 @@
 // Words an estimate for a person to read.
 import unicode
 import ./advice { Advice }
-import ./estimate { Estimate, Interpretation }
+import ./estimate { Estimate, Interpretation, Sizing }
 import ./histogram { Histogram }
-import ./landmarks { Landmarks, NoPeak }
+import ./landmarks { NoPeak }
 import ./matching
 import ./peaks { Ploidy }
 import ./warnings { Warning }
@@ -21,7 +21,7 @@ pub fn write(
 ) -> Text {
   // A size that's too small for a plant never comes with "not needed".
   claim before describe(advised, _) {
-    if outcome is :sized(_, found) and every one in found { one.size < 5e7 } {
+    if outcome is :sized(Sizing { found, .. }) and every one in found { one.size < 5e7 } {
       advised is not :enough | :match_is_enough(_)
     }
   }
@@ -29,13 +29,14 @@ pub fn write(
   // Nor does a column whose word depth is under the target, unless a match reaches it.
   claim before describe(advised, _) {
     if advised is :enough {
-      outcome is :sized(_, found) and every one in found { one.depth >= F64(target_depth) }
+      outcome is :sized(Sizing { found, .. })
+        and every one in found { one.depth >= F64(target_depth) }
     }
   }
 
   claim before describe(advised, _) {
     if advised is :match_is_enough(at) {
-      outcome is :sized(_, found)
+      outcome is :sized(Sizing { found, .. })
         and expected_size is some(expected)
         and matching_column(found, expected) == at
         and found[at].depth >= F64(target_depth)
@@ -51,7 +52,7 @@ pub fn write(
 
   // If the matching column falls short, no other column's depth decides the reads to buy.
   claim before extra_reads(factor) {
-    if outcome is :sized(_, found)
+    if outcome is :sized(Sizing { found, .. })
         and expected_size is some(expected)
         and matching_column(found, expected) is some(at)
         and found[at].depth < F64(target_depth) {
@@ -61,7 +62,7 @@ pub fn write(
 
   // If it reaches the target, there are no reads to buy.
   claim before extra_reads(_) {
-    if outcome is :sized(_, found)
+    if outcome is :sized(Sizing { found, .. })
         and expected_size is some(expected)
         and matching_column(found, expected) is some(at) {
       not (found[at].depth >= F64(target_depth))
@@ -69,16 +70,17 @@ pub fn write(
   }
 
   // The table and the warnings are the estimate's own, whatever size is expected.
-  claim before with_size(_, shown_marks, shown, warned, shown_ploidy, _) {
-    outcome is :sized(marks, found)
-      and identical((shown_marks, shown_ploidy), (marks, ploidy))
-      and identical(shown, found[..])
-      and warned == warnings.find(input, marks, found, word_length, ploidy)
+  claim before with_size(_, shown, warned, shown_ploidy, _) {
+    outcome is :sized(sizing)
+      and identical(shown, sizing)
+      and shown_ploidy == ploidy
+      and warned == warnings.find(input, sizing.marks, sizing.found, word_length, ploidy)
   }
 
   (paragraphs, verdict) = match outcome {
     :no_size(reason) => (without_size(input, reason), advice.without_size(reason))
-    :sized(marks, found) => {
+    :sized(sizing) => {
+      Sizing { marks, found, .. } = sizing
       doubts = warnings.find(input, marks, found, word_length, ploidy)
       comparison = expected_size.map(expected => Comparison {
         expected,
@@ -86,7 +88,7 @@ pub fn write(
       })
 
       (
-        with_size(input, marks, found, doubts, ploidy, comparison),
+        with_size(input, sizing, doubts, ploidy, comparison),
         advice.with_size(found, doubts, F64(target_depth), comparison?.matched),
       )
     }
@@ -129,36 +131,36 @@ table explain(reason: NoPeak) -> Str {
 
 fn with_size(
   input: Histogram,
-  marks: Landmarks,
-  found: [Interpretation],
+  sizing: Sizing,
   doubts: [Warning],
   ploidy: Ploidy,
   comparison: Comparison?,
 ) -> List<Text> {
   // An expected size adds one paragraph between the table and the warnings, and changes neither.
-  spec table_at = if found.size > 1 { 1 } else { 0 }
+  spec table_at = if sizing.found.size > 1 { 1 } else { 0 }
   spec warnings_at = table_at + if comparison is none { 1 } else { 2 }
   claim result.size == warnings_at + doubts.size
-  claim result[table_at] == figures(marks, found, ploidy)
+  claim result[table_at] == figures(sizing, ploidy)
   claim every at, warning in doubts {
     result[warnings_at + at] == warning_paragraph(warning, input, ploidy)
   }
 
+  columns = sizing.found.size
   var paragraphs = List<Text>()
-  if found.size > 1 and ploidy > 2 {
+  if columns > 1 and ploidy > 2 {
     paragraphs.push("""
       More than one depth fits about as well, and the histogram can't choose between
       these interpretations.
       """)
-  } else if found.size > 1 {
+  } else if columns > 1 {
     paragraphs.push("""
       Halving the depth fits about as well or better, and the histogram can't choose between
       these interpretations. An inbred line points to the one whose copies differ least.
       """)
   }
 
-  paragraphs.push(figures(marks, found, ploidy))
-  if comparison is some(compared) { paragraphs.push(compared.paragraph(found.size)) }
+  paragraphs.push(figures(sizing, ploidy))
+  if comparison is some(compared) { paragraphs.push(compared.paragraph(columns)) }
   for warning in doubts {
     invariant every shown: Warning {
       if warn_of(warning: shown) called { doubts.has(shown) }
@@ -220,7 +222,8 @@ fn warn_of(warning: Warning, input: Histogram, ploidy: Ploidy) -> Text {
 }
 
 // A table with a column for each interpretation.
-fn figures(marks: Landmarks, found: [Interpretation], ploidy: Ploidy) -> Text {
+fn figures(sizing: Sizing, ploidy: Ploidy) -> Text {
+  Sizing { marks, tail_above, found } = sizing
   var rows: List<List<Text>> = [
     row("Genome size (bases)", found, one => printed_size(one).with_commas()),
     row("Repeated share", found, one => percent(one.repeated_share, 1)),
@@ -234,7 +237,7 @@ fn figures(marks: Landmarks, found: [Interpretation], ploidy: Ploidy) -> Text {
     row("Word occurrences", found, one => one.ledger.total.with_commas()),
     row("  errors (valley at {marks.valley})", found, one => one.ledger.errors.with_commas()),
     row("  fitted peaks", found, one => one.ledger.peaks.with_commas()),
-    row("  high tail (above {marks.peaks_end})", found, one => one.ledger.tail.with_commas()),
+    row("  high tail (above {tail_above})", found, one => one.ledger.tail.with_commas()),
   ]
 
   if ploidy > 2 {

@@ -2,7 +2,10 @@
 import ./ledger
 import ./samples
 
-const marks = Landmarks { spike: 1, valley: 3, summit: 10, peaks_end: 45 }
+fn sized(found: List<Interpretation>) -> Estimate {
+  marks = landmarks.Landmarks { spike: 1, valley: 3, summit: 10, fitted_end: 45 }
+  :sized(Sizing { marks, tail_above: 45, found })
+}
 
 fn sample() -> Histogram { histogram.parse("1 1000\n10 500\n50 4") }
 
@@ -19,7 +22,7 @@ fn made_up(depth: F64, misfit: Int = 100) -> Interpretation {
   }
 }
 
-fn report_of(found: List<Interpretation>) -> Text { write(sample(), :sized(marks, found), 21, 30) }
+fn report_of(found: List<Interpretation>) -> Text { write(sample(), sized(found), 21, 30) }
 
 test "each of three interpretations has its own figures in its own column" {
   expect report_of([made_up(10.0, 501), made_up(20.0, 502), made_up(40.0, 603)]) == """
@@ -84,7 +87,7 @@ test "the last line is firm only as far as the warnings above it allow" (columns
 
   // These rows add no warning, or that of a cap, a deeper peak or misread repeats.
   for rows in ["50 4", "50 17", "200 50\n1000 1", "1500 4"] {
-    shown = write(histogram.parse("1 1000\n10 500\n{rows}"), :sized(marks, found), 21, 30)
+    shown = write(histogram.parse("1 1000\n10 500\n{rows}"), sized(found), 21, 30)
     is_too_small = shown.contains("too small for a flowering plant")
     is_doubted = is_too_small or shown.contains("a deeper peak")
     expect is_doubted == (is_too_small or not rows.starts_with("50 "))
@@ -97,7 +100,7 @@ test "the last line is firm only as far as the warnings above it allow" (columns
 }
 
 test "a polyploid's report has a row for all its sets, and its own wording" {
-  expect write(sample(), :sized(marks, [made_up(30.0, 501), made_up(60.0, 502)]), 21, 60, 4) == """
+  expect write(sample(), sized([made_up(30.0, 501), made_up(60.0, 502)]), 21, 60, 4) == """
     More than one depth fits about as well, and the histogram can't choose between
     these interpretations.
 
@@ -127,7 +130,7 @@ test "a polyploid's report has a row for all its sets, and its own wording" {
 test "a column is matched by its size as it's printed" {
   (size, subject) = each((79_999_999.6, "The estimate"), (79_999_999.4, "Nothing here"))
   found: List<Interpretation> = [Interpretation { ..made_up(20.0), size }]
-  expect write(sample(), :sized(marks, found), 21, 30, expected_size: 100_000_000)
+  expect write(sample(), sized(found), 21, 30, expected_size: 100_000_000)
     .contains("\n\n{subject} matches the expected size of 100,000,000.\n\n")
 }
 
@@ -141,7 +144,7 @@ test "the advice goes by the matching column, or with none by the lowest depth" 
   )
 
   found = [10.0, 20.0, 40.0].map(depth => made_up(depth))
-  expect write(sample(), :sized(marks, found), 21, 30, expected_size: millions * 1_000_000)
+  expect write(sample(), sized(found), 21, 30, expected_size: millions * 1_000_000)
     .contains("More sequencing: {verdict}")
 }
 
@@ -150,7 +153,7 @@ test "an expected size adds one paragraph, and changes no more than the advice" 
   expected: Millions,
   ploidy: Ploidy,
 ) {
-  outcome: Estimate = :sized(marks, columns.map(column => column.interpretation()))
+  outcome = sized(columns.map(column => column.interpretation()))
   for rows in ["50 4", "50 17", "200 50\n1000 1", "1500 4"] {
     input = histogram.parse("1 1000\n10 500\n{rows}")
     plain = write(input, outcome, 21, 30, ploidy)

@@ -1,3 +1,4 @@
+import ./estimate { Sizing }
 import ./samples
 
 fn warnings_for(
@@ -6,7 +7,7 @@ fn warnings_for(
   ploidy: Ploidy = 2,
 ) -> List<Warning> {
   input = histogram.parse(text)
-  :sized(marks, found) =
+  :sized(Sizing { marks, found, .. }) =
     estimate.from_histogram(input, word_length, ploidy: ploidy) else panic("expected a size")
   find(input, marks, found, word_length, ploidy)
 }
@@ -54,7 +55,8 @@ test "a contaminated sample gets the plant's depth, or a warning" (
   sizes[2 * multiple - 1] = 1e6 * F64(100 - differing)
 
   input = histogram.parse(samples.ideal(10.0, sizes))
-  :sized(marks, found) = estimate.from_histogram(input, 21) else panic("expected a size")
+  :sized(Sizing { marks, found, .. }) =
+    estimate.from_histogram(input, 21) else panic("expected a size")
   expect found.any(one => (one.depth / F64(20 * multiple) - 1.0).abs() < 0.03)
     or not find(input, marks, found, 21).is_empty()
 }
@@ -104,7 +106,7 @@ test "a histogram that's cut at any byte never gets a size without a warning" (
   cut: Cut,
 ) {
   input = histogram.parse(with_long_tail(words).first_bytes(cut)) catch _ { return }
-  :sized(marks, found) = estimate.from_histogram(input, 21) else return
+  :sized(Sizing { marks, found, .. }) = estimate.from_histogram(input, 21) else return
   expect find(input, marks, found, 21).has(:capped)
 }
 
@@ -124,7 +126,7 @@ test "a plant that's read at 1x or less never gets a size without a warning" (
   set_time_limit(120s)
   lines = samples.skim(F64(depth) / 10.0, F64(chloroplast) / 100.0).lines()
   input = histogram.parse(lines[if drops_words_seen_once { 1 } else { 0 }..].join("\n"))
-  :sized(marks, found) = estimate.from_histogram(input, 21) else return
+  :sized(Sizing { marks, found, .. }) = estimate.from_histogram(input, 21) else return
   expect not find(input, marks, found, 21).is_empty()
 }
 
