@@ -28,6 +28,9 @@ const max_varying_ratio = 9.0
 // Enough to fill the fitted range, even when the depth is a quarter of the summit's.
 const largest_diploid_family = 10
 
+// A diploid's families of this size or more share one ratio.
+const largest_varied_diploid_family = 5
+
 // The foot of the spike falls as a power of the depth, or exponentially, or by a mix of the two.
 pub data Spike { start: F64, height: F64, power: F64, rate: F64 }
 
@@ -97,13 +100,14 @@ pub fn Window.new(
 
 // The best fit whose depth for one copy is within a factor of `leeway` of `copy_depth`.
 pub fn Window.fit_near(self, copy_depth: F64, leeway: F64, makeup: Makeup = :ordinary) -> Fit {
-  unknowns = @unknowns(copy_depth)
-  parameters = unknowns.map(unknown => @parameter(unknown, copy_depth, leeway, makeup))
+  model = @model(copy_depth)
+  unknowns = model.unknowns()
+  parameters = unknowns.map(unknown => @parameter(model, unknown, copy_depth, leeway, makeup))
 
   // The chances take most of the time, and most of the search's trials leave them as they were.
   var form = [0.0; 3], chances = List<List<F64>>()
   solution = least_squares.minimize(parameters, values => {
-    curve = @curve_from(unknowns, values)
+    curve = @curve_from(model, Trial { unknowns, values })
     if curve.peaks.form() != form {
       form = curve.peaks.form()
       chances = curve.peaks.chances_at(@points.map(point => point.depth))
@@ -121,7 +125,7 @@ pub fn Window.fit_near(self, copy_depth: F64, leeway: F64, makeup: Makeup = :ord
     residuals
   })
 
-  best = @curve_from(unknowns, solution.values)
+  best = @curve_from(model, Trial { unknowns, values: solution.values })
   Fit { curve: best, makeup, misfit: @misfit(best) }
 }
 
@@ -146,14 +150,46 @@ type Unknown =
 // A value for each unknown.
 data Trial { unknowns: [Unknown], values: [F64] }
 
-fn Trial.value(self, unknown: Unknown) -> F64 {
-  at = @unknowns.find(unknown) else panic("the search varies it")
-  @values[at]
+// Returns none if the model doesn't have this unknown.
+fn Trial.get(self, unknown: Unknown) -> F64? { @values[try @unknowns.find(unknown)] }
+
+fn Trial.value(self, unknown: Unknown) -> F64 { @get(unknown) else panic("the search varies it") }
+
+// All that differs between a diploid's fit and a polyploid's.
+data Model {
+  own_unknowns: List<Unknown>,
+  largest_family: Int,
+  largest_varied_family: Int,  // Any larger ones have the same ratio as this one.
+  max_ordinary_pair_ratio: F64,
 }
 
-// A polyploid's window may span over a dozen sizes of family, so each has its own ratio. A
-// diploid's families of five or more share one.
-fn Window.unknowns(self, copy_depth: F64) -> List<Unknown> {
+fn Window.model(self, copy_depth: F64) -> Model {
+  if @ploidy == 2 { diploid_model() } else { @polyploid_model(copy_depth) }
+}
+
+fn diploid_model() -> Model {
+  Model {
+    own_unknowns: [],
+    largest_family: largest_diploid_family,
+    largest_varied_family: largest_varied_diploid_family,
+    max_ordinary_pair_ratio: Makeup.ordinary.max_family_ratio,
+  }
+}
+
+// A polyploid's window may span over a dozen sizes of family, so each has its own ratio.
+fn Window.polyploid_model(self, copy_depth: F64) -> Model {
+  var own_unknowns: List<Unknown> = [:divergence, :varying_share]
+  if @is_capped { own_unknowns.push(:uncounted_ratio) }
+  largest_family = @largest_family(copy_depth)
+  Model {
+    own_unknowns,
+    largest_family,
+    largest_varied_family: largest_family,
+    max_ordinary_pair_ratio: max_polyploid_pair_ratio,
+  }
+}
+
+fn Model.unknowns(self) -> List<Unknown> {
   var unknowns: List<Unknown> = [
     :ln_copy_depth,
     :overdispersion,
@@ -161,10 +197,8 @@ fn Window.unknowns(self, copy_depth: F64) -> List<Unknown> {
     :ln_unique_length,
     :differing,
   ]
-  if @ploidy > 2 { unknowns += [:divergence, :varying_share] }
-  if @ploidy > 2 and @is_capped { unknowns.push(:uncounted_ratio) }
-  largest = if @ploidy > 2 { @largest_family(copy_depth) } else { 5 }
-  for places in 2..=largest { unknowns.push(:family_ratio(places)) }
+  unknowns.extend(@own_unknowns)
+  for places in 2..=@largest_varied_family { unknowns.push(:family_ratio(places)) }
   unknowns + [:ln_spike_height, :spike_power, :spike_rate]
 }
 
@@ -176,6 +210,7 @@ fn Window.largest_family(self, copy_depth: F64) -> Int {
 
 fn Window.parameter(
   self,
+  model: Model,
   unknown: Unknown,
   copy_depth: F64,
   leeway: F64,
@@ -190,8 +225,8 @@ fn Window.parameter(
     :divergence => Parameter { start: 0.1, low: 0.0, high: 1.0 }
     :varying_share => Parameter { start: 1.0, low: 0.0, high: 1.0 }
     :uncounted_ratio => Parameter { start: 0.0, low: 0.0, high: max_varying_ratio }
-    :family_ratio(2) if @ploidy > 2 and makeup is :ordinary => {
-      Parameter { start: 0.05, low: 0.0, high: max_polyploid_pair_ratio }
+    :family_ratio(2) if makeup is :ordinary => {
+      Parameter { start: 0.05, low: 0.0, high: model.max_ordinary_pair_ratio }
     }
     :family_ratio(_) => Parameter { start: 0.05, low: 0.0, high: makeup.max_family_ratio }
     :ln_spike_height => logarithm_near(@points[0].words + 1.0, 1000.0)
@@ -204,10 +239,9 @@ fn logarithm_near(start: F64, leeway: F64) -> Parameter {
   Parameter { start: start.ln(), low: (start / leeway).ln(), high: (start * leeway).ln() }
 }
 
-fn Window.curve_from(self, unknowns: [Unknown], values: [F64]) -> Curve {
-  trial = Trial { unknowns, values }
+fn Window.curve_from(self, model: Model, trial: Trial) -> Curve {
   copy_depth = trial.value(:ln_copy_depth).exp()
-  genome = @genome_from(trial, copy_depth)
+  genome = @genome_from(model, trial, copy_depth)
   Curve {
     genome,
     peaks: Peaks {
@@ -225,7 +259,7 @@ fn Window.curve_from(self, unknowns: [Unknown], values: [F64]) -> Curve {
   }
 }
 
-fn Window.genome_from(self, trial: Trial, copy_depth: F64) -> Genome {
+fn Window.genome_from(self, model: Model, trial: Trial, copy_depth: F64) -> Genome {
   unique_length = trial.value(:ln_unique_length).exp()
   var genome = Genome {
     ploidy: @ploidy,
@@ -239,16 +273,15 @@ fn Window.genome_from(self, trial: Trial, copy_depth: F64) -> Genome {
     if unknown is :family_ratio(_) { genome.family_ratios.push(trial.values[at]) }
   }
 
-  if @ploidy == 2 {
-    genome.family_ratios.grow_to(largest_diploid_family - 1, trial.value(:family_ratio(5)))
-  } else {
-    genome.divergence = trial.value(:divergence)
-    genome.repeated_length =
-      trial.value(:varying_share) * min(genome.repeated_length, max_varying_ratio * unique_length)
-    if @is_capped {
-      genome.repeated_length += trial.value(:uncounted_ratio) * unique_length
-    }
+  last_ratio = trial.value(:family_ratio(model.largest_varied_family))
+  genome.family_ratios.grow_to(model.largest_family - 1, last_ratio)
+
+  if trial.get(:divergence) is some(divergence) { genome.divergence = divergence }
+  if trial.get(:varying_share) is some(share) {
+    genome.repeated_length = share * min(genome.repeated_length, max_varying_ratio * unique_length)
   }
+
+  if trial.get(:uncounted_ratio) is some(ratio) { genome.repeated_length += ratio * unique_length }
 
   genome
 }
