@@ -82,7 +82,9 @@ fn find_after(input: Histogram, spike: Int, ploidy: Ploidy) -> Landmarks {
 }
 
 // Whether the counter stopped at some depth, and dropped the deeper words or piled them in its last
-// row. A whole histogram trails off into rows of a few words.
+// row. A whole histogram trails off into rows of a few words. This keeps the last row out of the
+// fit, and can cost the size. The warning goes by `warnings.seems_capped`, which holds whenever
+// this does, and also for a file that's cut short, or a cap in a thin tail.
 pub fn is_capped(input: Histogram) -> Bool {
   claim result == (input.last_row().words > 16)
 

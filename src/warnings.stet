@@ -18,6 +18,17 @@ const min_plant_size = 5e7
 // misreading of it.
 const min_misreading_ratio = 150
 
+// A deeper peak is sought in doublings, which are ranges from a depth to twice that depth. The
+// first starts a quarter past the plant's own peaks. Its two-copy peak may be at twice the summit's
+// depth, so the first doubling runs from 2.5 to 5 times the summit's. A polyploid's own peaks reach
+// to its word depth, so there it runs from 1.25 to 2.5 times that, if that's deeper.
+const first_end_in_summits = 5
+const first_end_in_word_depths = 2.5
+
+// Each doubling that's tried is a fifth deeper than the last. They overlap so that a peak which one
+// of them cuts in two lies inside another.
+const doubling_step_divisor = 5
+
 pub type Warning = capped | poor_fit | duplicated | misread_repeats | deeper_peak | too_small
 
 pub fn find(
@@ -39,7 +50,7 @@ pub fn find(
   claim result.has(:too_small) == (every one in found { one.size < 5e7 })
 
   var doubts = List<Warning>()
-  if ends_abruptly(input) { doubts.push(:capped) }
+  if seems_capped(input) { doubts.push(:capped) }
   if found.all(one => one.misfit > poor_misfit) { doubts.push(:poor_fit) }
   if seems_duplicated(found) { doubts.push(:duplicated) }
   if may_be_misread_repeats(input, marks, word_length) {
@@ -52,9 +63,11 @@ pub fn find(
   doubts
 }
 
-// The last row alone can't tell, since its count may have been cut, or the tail may be thin. So
-// this pools a fifth of the narrowest standard deviation that a peak there can have.
-fn ends_abruptly(input: Histogram) -> Bool {
+// Whether deeper words may be missing. This only brings a warning, so it's wider than
+// `landmarks.is_capped`, which changes the figures and goes by the last row alone. That row's count
+// may have been cut, or the tail may be thin. So this pools a fifth of the narrowest standard
+// deviation that a peak there can have.
+fn seems_capped(input: Histogram) -> Bool {
   last = input.last_row().depth
   input.words_between(last - max(last.isqrt() / 5, 1), last) > max_trailing_words
 }
@@ -90,17 +103,7 @@ fn has_deeper_peak(
   found: [Interpretation],
   ploidy: Ploidy,
 ) -> Bool {
-  // The first doubling starts past twice the summit's depth, where the two-copy peak may be.
-  var last = marks.summit.checked_mul(5) else return false
-
-  // A polyploid's own peaks reach to its word depth, so it starts a quarter past that too.
-  if ploidy > 2 {
-    for one in found {
-      past_own_peaks = (2.5 * one.depth).ceil().to_int() else return false
-      last = max(last, past_own_peaks)
-    }
-  }
-
+  var last = first_doubling_end(marks, found, ploidy) else return false
   tallest_end = marks.summit * 3 / 2
   tallest_words = input.words_between(marks.valley, tallest_end)
   tallest_occurrences = input.occurrences_between(marks.valley, tallest_end)
@@ -113,10 +116,22 @@ fn has_deeper_peak(
       return true
     }
 
-    last = last.checked_add(last / 5) else break
+    last = last.checked_add(last / doubling_step_divisor) else break
   }
 
   false
+}
+
+// Returns none if it's deeper than any row can be.
+fn first_doubling_end(marks: Landmarks, found: [Interpretation], ploidy: Ploidy) -> Int? {
+  var end = try marks.summit.checked_mul(first_end_in_summits)
+  if ploidy > 2 {
+    for one in found {
+      end = max(end, try (first_end_in_word_depths * one.depth).ceil().to_int())
+    }
+  }
+
+  end
 }
 
 // A polyploid's tallest peak may hold so few of its reads that ordinary repeats have more. So there
