@@ -125,7 +125,7 @@ pub fn Window.fit_near(self, copy_depth: F64, leeway: F64, makeup: Makeup = :ord
     residuals
   })
 
-  best = @curve_from(model, Trial { unknowns, values: solution.values })
+  best = @curve_from(model, Trial { unknowns, values: solution })
   Fit { curve: best, makeup, misfit: @misfit(best) }
 }
 

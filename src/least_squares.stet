@@ -10,10 +10,8 @@ const min_gain = 1e-5
 
 pub data Parameter { start: F64, low: F64, high: F64 } where low <= start <= high
 
-// `cost` is the sum of the squared residuals.
-pub data Solution { values: List<F64>, cost: F64 }
-
-pub fn minimize(parameters: [Parameter], residuals_of: fn([F64]) -> List<F64>) -> Solution {
+// Returns the values with the least cost that it finds. The cost is the sum of squared residuals.
+pub fn minimize(parameters: [Parameter], residuals_of: fn([F64]) -> List<F64>) -> List<F64> {
   var values = parameters.map(parameter => parameter.start)
   var residuals = residuals_of(values), damping = 0.01
   for _ in 0..max_steps {
@@ -39,7 +37,7 @@ pub fn minimize(parameters: [Parameter], residuals_of: fn([F64]) -> List<F64>) -
     if dot(residuals, residuals) >= cost * (1.0 - min_gain) { break }
   }
 
-  Solution { values, cost: dot(residuals, residuals) }
+  values
 }
 
 fn dot(a: [F64], b: [F64]) -> F64 {

@@ -95,8 +95,10 @@ fn chances_of_sum(first: [F64], second: [F64]) -> List<F64> {
 pub fn Genome.differing_bases(self, word_length: Int) -> F64? {
   within = try differing_bases(@differing, word_length)
   between = try differing_bases(@differing + @divergence * (1.0 - @differing), word_length)
-  paired_share = F64(@ploidy / 2) / F64(@ploidy * (@ploidy - 1) / 2)
-  paired_share * within + (1.0 - paired_share) * between
+
+  // Of all the ways to pick two copies, the share in which they're a pair.
+  within_weight = F64(@ploidy / 2) / F64(@ploidy * (@ploidy - 1) / 2)
+  within_weight * within + (1.0 - within_weight) * between
 }
 
 // The copies share a word only if all of its bases agree.
