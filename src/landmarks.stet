@@ -13,7 +13,7 @@ pub data Landmarks {
   spike: Int,
   valley: Int,
   summit: Int,      // The top of the tallest peak.
-  fitted_end: Int,  // The last that the peaks are fitted to.
+  fitted_end: Int,  // The peaks are fitted to the rows up to this one.
 }
 
 pub type NoPeak =
@@ -78,7 +78,7 @@ fn find_after(input: Histogram, spike: Int, ploidy: Ploidy) -> Landmarks {
     fail NoPeak.minor_peak(input.words_between(valley, fitted_end))
   }
 
-  Landmarks { spike, valley, summit, fitted_end: fitted_end }
+  Landmarks { spike, valley, summit, fitted_end }
 }
 
 // Whether the counter stopped at some depth, and dropped the deeper words or piled them in its last
