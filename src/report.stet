@@ -77,6 +77,8 @@ pub fn write(
       and warned == warnings.find(input, sizing.marks, sizing.found, word_length, ploidy)
   }
 
+  claim before with_size(_, _, _, _, compared) { compared?.expected == expected_size }
+
   (paragraphs, verdict) = match outcome {
     :no_size(reason) => (without_size(input, reason), advice.without_size(reason))
     :sized(sizing) => {
